@@ -1,0 +1,16 @@
+# Notes
+
+## Open questions
+SPEC.md is a short brief, so these were decided without the owner.
+- **What is a "kind of border"?** Each region has a kind, of the caller's own type, and a border's kind is the pair of kinds on its two sides. The outside of the map counts as a side. One border can't be singled out, except by giving its regions kinds of their own.
+- **Do corners that aren't junctions move?** No. Every corner that the caller gives stays put, and each straight edge wanders by itself.
+- **What if neighbors' corners differ by a rounding error?** "Sealed together" wins over "junctions never move": the corners are joined, at the one that was given first.
+
+## Rules that must always hold
+1. Two neighbors get exactly the same points along their common border, so there's never a gap or an overlap between them.
+2. My corners and junctions never move.
+3. No border crosses or touches another, or itself, except at the corners where they already met.
+4. Every landmark stays inside its region.
+5. A finer outline passes through all the points of a coarser one, in the same order.
+6. The same map and seed always give the same outlines.
+7. A map that can't keep these rules, such as one whose regions overlap, is refused with the reason.
