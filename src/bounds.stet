@@ -1,0 +1,38 @@
+// Upright rectangles, which include their sides.
+
+import ./plane { Point, Segment }
+
+pub data Bounds { low: Point, high: Point }
+
+pub fn Bounds.of_point(point: Point) -> Bounds { Bounds { low: point, high: point } }
+
+pub fn Bounds.of_segment(segment: Segment) -> Bounds {
+  Bounds.of_point(segment.from).union(Bounds.of_point(segment.to))
+}
+
+pub fn Bounds.has(self, point: Point) -> Bool {
+  @low.x <= point.x <= @high.x and @low.y <= point.y <= @high.y
+}
+
+pub fn Bounds.overlaps(self, other: Bounds) -> Bool {
+  @low.x <= other.high.x
+    and other.low.x <= @high.x
+    and @low.y <= other.high.y
+    and other.low.y <= @high.y
+}
+
+pub fn Bounds.grown(self, margin: F64) -> Bounds {
+  step = Point { x: margin, y: margin }
+  Bounds { low: @low - step, high: @high + step }
+}
+
+pub fn Bounds.union(self, other: Bounds) -> Bounds {
+  Bounds { low: lowest(@low, other.low), high: highest(@high, other.high) }
+}
+
+pub fn Bounds.intersection(self, other: Bounds) -> Bounds {
+  Bounds { low: highest(@low, other.low), high: lowest(@high, other.high) }
+}
+
+fn lowest(a: Point, b: Point) -> Point { Point { x: min(a.x, b.x), y: min(a.y, b.y) } }
+fn highest(a: Point, b: Point) -> Point { Point { x: max(a.x, b.x), y: max(a.y, b.y) } }
