@@ -1,0 +1,67 @@
+// Shares out the space between two segments, by drawing a line between them. Rounded arithmetic
+// proposes the line, and an exact test decides whether it will do.
+
+import ./plane { Point, Segment, direction, distance, turned_right }
+
+// Returns a line that has `a` on its left and `b` on its right, and touches them only at an end
+// that they share. `b` may be a single point. Returns none if the two are so close that floats
+// can't draw such a line.
+pub fn between(a: Segment, b: Segment) -> Segment? {
+  claim if result is some(line) { divides(line, a, b) }
+
+  line = propose(a, b)
+  if not (line.to.x.is_finite() and line.to.y.is_finite()) { return none }
+  if divides(line, a, b) { line } else { none }
+}
+
+pub fn divides(line: Segment, a: Segment, b: Segment) -> Bool {
+  is_left_of(line, a, b) and is_left_of(line.reversed(), b, a)
+}
+
+fn is_left_of(line: Segment, segment: Segment, other: Segment) -> Bool {
+  match (line.side_of(segment.from), line.side_of(segment.to)) {
+    (:left, :left) => true
+    (:on, :left) => other.ends_at(segment.from)
+    (:left, :on) => other.ends_at(segment.to)
+    else => false
+  }
+}
+
+// The line goes through the middle of the narrowest gap. It could swing some way around that point
+// before it hit either segment, and it's turned to the middle of that swing. So where the segments
+// share an end, it halves the angle between them.
+fn propose(a: Segment, b: Segment) -> Segment {
+  pivot = middle_of_gap(a, b)
+
+  // The line's normal has to be within a right angle of each of these four directions, so only the
+  // outermost two matter.
+  var clockwise = direction(pivot, if a.from == pivot { a.to } else { a.from })
+  var counterclockwise = clockwise
+  for (from, to) in [(pivot, a.to), (b.from, pivot), (b.to, pivot)] {
+    if from == to { continue }
+    heading = direction(from, to)
+    if heading.cross(clockwise) > 0.0 { clockwise = heading }
+    if heading.cross(counterclockwise) < 0.0 { counterclockwise = heading }
+  }
+
+  // Both terms point along the normal. The first vanishes as the directions become opposite, and
+  // the second as they become equal, so their sum is always accurate.
+  normal = (clockwise + counterclockwise) + turned_right(counterclockwise - clockwise)
+  Segment { from: pivot, to: pivot + turned_right(normal) * max(a.length(), b.length()) }
+}
+
+fn middle_of_gap(a: Segment, b: Segment) -> Point {
+  if b.ends_at(a.from) { return a.from }
+  if b.ends_at(a.to) { return a.to }
+
+  var gap = Segment { from: a.from, to: b.from }, narrowest = F64.infinity()
+  for (end, opposite) in [(a.from, b), (a.to, b), (b.from, a), (b.to, a)] {
+    nearest = opposite.nearest_to(end)
+    width = distance(end, nearest)
+    if width < narrowest {
+      (gap, narrowest) = (Segment { from: end, to: nearest }, width)
+    }
+  }
+
+  (gap.from + gap.to) * 0.5
+}
