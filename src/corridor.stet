@@ -1,0 +1,126 @@
+// Bends one edge, again and again, inside a corridor of its own.
+//
+// A corridor is a rectangle that fences cut down to a convex shape. A bend is a point inside it,
+// so the triangle that the edge sweeps as it moves to the bend is inside it too. Each half then
+// gets a smaller rectangle, and a new fence between it and the other half.
+//
+// A fence stands between the edge and one obstacle, which stays within a rectangle of its own. A
+// piece of the edge drops the fence once the two rectangles no longer overlap. So the wandering
+// narrows beside a landmark or in a strait, and not along the whole edge.
+
+import splitmix
+import ./bounds { Bounds }
+import ./divider
+import ./plane { Point, Segment, direction, turned_right }
+
+// These are fractions of a piece's length. At a roughness of 1, a bend may be `max_offset` to one
+// side, and it and all the later ones stay within `max_reach`.
+const max_offset = 0.4
+const max_reach = 0.5
+const max_slide = 0.12  // A bend may be this far along the piece from its middle.
+
+// A bend goes at most this part of the way to a fence, which leaves room for later ones.
+const share_of_room = 0.75
+
+// A bend that doesn't fit is tried again on the other side, a little closer in.
+const retreat = -0.7
+const max_tries = 24
+
+pub type Roughness = F64 where 0.0 <= it <= 1.0
+
+// The edge keeps to the left of the line, for the sake of something that's within `obstacle`.
+pub data Fence { line: Segment, obstacle: Bounds }
+
+pub type Corridor {
+  span: Segment,
+  roughness: Roughness,
+  bounds: Bounds,
+  fences: List<Fence>,
+  // Each piece has its own random numbers, so its bend is the same however deep the drawing goes.
+  key: u64,
+}
+
+// Returns the rectangle that an edge stays within, at every depth.
+pub fn reach(span: Segment, roughness: Roughness) -> Bounds {
+  Bounds.of_segment(span).grown(span.length() * roughness * max_reach)
+}
+
+// Each fence must have the span on its left. The bends depend on where the span is, and not on its
+// position in any list, so that editing one part of a map leaves the rest alone.
+pub fn Corridor.new(
+  span: Segment,
+  roughness: Roughness,
+  seed: Int,
+  take fences: List<Fence>,
+) -> Corridor {
+  var key = u64.wrap(seed)
+  for coordinate in [span.from.x, span.from.y, span.to.x, span.to.y] {
+    key = splitmix.next(edit key) ^ coordinate.bits()
+  }
+
+  Corridor { span, roughness, bounds: reach(span, roughness), fences, key: splitmix.mix(key) }
+}
+
+// Returns the points between the span's ends, in order.
+pub fn Corridor.bends(self, depth: Size) -> List<Point> {
+  var points = List<Point>()
+  @add_bends(depth, edit points)
+  points
+}
+
+fn Corridor.add_bends(self, depth: Size, edit points: List<Point>) {
+  decreases depth
+
+  if depth == 0 { return }
+  (first, second) = @halves() else return
+  first.add_bends(depth - 1, edit points)
+  points.push(first.span.to)
+  second.add_bends(depth - 1, edit points)
+}
+
+// Returns none if the piece has to stay straight.
+fn Corridor.halves(self) -> (Corridor, Corridor)? {
+  if @roughness == 0.0 { return none }
+  var state = @key
+  bend = try @choose_bend(edit state)
+  first = Segment { from: @span.from, to: bend }
+  second = Segment { from: bend, to: @span.to }
+  line = try divider.between(first, second)
+  first_bounds = reach(first, @roughness).intersection(@bounds)
+  second_bounds = reach(second, @roughness).intersection(@bounds)
+  first_fence = Fence { line, obstacle: second_bounds }
+  second_fence = Fence { line: line.reversed(), obstacle: first_bounds }
+  (
+    @half(first, first_bounds, first_fence, splitmix.next(edit state)),
+    @half(second, second_bounds, second_fence, splitmix.next(edit state)),
+  )
+}
+
+fn Corridor.half(self, span: Segment, bounds: Bounds, new_fence: Fence, key: u64) -> Corridor {
+  var fences = @fences.filter(fence => fence.obstacle.overlaps(bounds))
+  fences.push(new_fence)
+  Corridor { span, roughness: @roughness, bounds, fences, key }
+}
+
+// Returns none if the corridor is too narrow to hold a float near its middle.
+fn Corridor.choose_bend(self, edit state: u64) -> Point? {
+  along = @span.to - @span.from
+  middle = @span.from + along * (0.5 + max_slide * signed_fraction(edit state))
+  var offset = turned_right(along) * (@roughness * max_offset * signed_fraction(edit state))
+  for _ in 0..max_tries {
+    bend = middle + offset
+    if @has(middle + offset / share_of_room) and @has(bend) { return bend }
+    offset = offset * retreat
+  }
+
+  if @has(middle) { middle } else { none }
+}
+
+fn Corridor.has(self, point: Point) -> Bool {
+  @bounds.has(point) and @fences.all(fence => fence.line.side_of(point) is :left)
+}
+
+// Returns a random number from -1 to 1.
+fn signed_fraction(edit state: u64) -> F64 {
+  F64(splitmix.next(edit state) >> 11) / F64(1 << 52) - 1.0
+}
