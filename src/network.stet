@@ -7,7 +7,7 @@ import ./welding { edges_of }
 // A ring is a list of corners, in either direction. The last one is joined to the first.
 pub data Polygon { outline: List<Point>, holes: List<List<Point>> = [] }
 
-// A span runs from its lower end, as `precedes` orders them. A side with no region is none.
+// A side that has no region is none.
 pub data Edge { span: Segment, left: Size? = none, right: Size? = none }
 
 pub data Step { edge: Size, is_forward: Bool }
@@ -15,6 +15,7 @@ pub data Step { edge: Size, is_forward: Bool }
 // A region's rings, as steps along the network's edges.
 pub data Boundary { outline: List<Step>, holes: List<List<Step>> }
 
+// Each edge runs from its lower end, as `precedes` orders them.
 pub data Network { edges: List<Edge>, boundaries: List<Boundary> }
 
 type Builder { edges: List<Edge> = [], positions: Map<(u64, u64, u64, u64), Size> = Map() }
@@ -33,6 +34,8 @@ pub fn Network.new(polygons: [Polygon], tolerance: F64) -> Network fails Problem
 
   Network { edges: builder.edges, boundaries }
 }
+
+pub fn Edge.reversed(self) -> Edge { Edge { span: @span.reversed(), left: @right, right: @left } }
 
 // Returns a region that the edge bounds. If there are two, it's the one that was given first.
 pub fn Edge.region(self) -> Size {

@@ -1,0 +1,74 @@
+// Finds which region a point is in, by looking west from it to the first edge. That's only right
+// if the edges don't cross.
+
+import ./bounds { Bounds }
+import ./bounds_tree { BoundsTree }
+import ./network { Edge }
+import ./plane { Point, Segment }
+
+// Short looks are tried first, since a long one may pass thousands of edges. These are fractions
+// of the map's width.
+const short_looks = [1e-5, 1e-4, 1e-3, 1e-2, 1e-1]
+
+pub type Locator { pub readonly edges: [Edge], tree: BoundsTree, width: F64 }
+
+pub fn Locator.new(edges: [Edge]) -> Locator {
+  var west = F64.infinity(), east = -F64.infinity()
+  for edge in edges {
+    (west, east) = (min(west, edge.span.from.x), max(east, edge.span.to.x))
+  }
+
+  tree = BoundsTree(edges.map(edge => Bounds.of_segment(edge.span)))
+  Locator { edges, tree, width: max(east - west, 0.0) }
+}
+
+// Returns the positions of the edges whose rectangles overlap the area.
+pub fn Locator.edges_near(self, area: Bounds) -> List<Size> { @tree.overlapping(area) }
+
+// Returns none for a point that's on a border, or outside every region.
+pub fn Locator.region_at(self, point: Point) -> Size? {
+  is_on_border = @edges_near(Bounds.of_point(point))
+    .any(i => @edges[i].span.ends_at(point) or @edges[i].span.passes_through(point))
+  if is_on_border { none } else { @region_west_of(point) }
+}
+
+// Returns the region on the near side of the first edge to the west. Edges that go through the
+// point itself are ignored.
+pub fn Locator.region_west_of(self, point: Point) -> Size? {
+  var limit = -F64.infinity()
+  for look in short_looks {
+    if @first_northward_edge(point, point.x - @width * look) is some(edge) {
+      // This edge may only lean into the look, so a nearer one could be anywhere up to its far end.
+      limit = Bounds.of_segment(edge.span).low.x
+      break
+    }
+  }
+
+  (try @first_northward_edge(point, limit)).right
+}
+
+// Returns the first edge to the west among those that come east of `limit`, turned to point north.
+// The look passes just north of any corner that's level with the point.
+fn Locator.first_northward_edge(self, point: Point, limit: F64) -> Edge? {
+  var first: Edge? = none
+  for i in @edges_near(Bounds { low: Point { x: limit, y: point.y }, high: point }) {
+    edge = if @edges[i].span.from.y < @edges[i].span.to.y {
+      @edges[i]
+    } else {
+      @edges[i].reversed()
+    }
+
+    if not (edge.span.from.y <= point.y < edge.span.to.y) { continue }
+    if edge.span.side_of(point) is not :right { continue }
+    if first is some(best) and is_east_of(best.span, edge.span) { continue }
+    first = edge
+  }
+
+  first
+}
+
+// Compares two segments that point north, don't cross, and span some of the same latitudes.
+fn is_east_of(a: Segment, b: Segment) -> Bool {
+  if a.from == b.from { return b.side_of(a.to) is :right }
+  if a.from.y >= b.from.y { b.side_of(a.from) is :right } else { a.side_of(b.from) is :left }
+}
