@@ -1,0 +1,79 @@
+import random
+import ../tests/shapes { rectangle, ring }
+import ./network { Network, Polygon }
+import ./plane { Point }
+
+fn check(polygons: [Polygon]) {
+  network = Network(polygons, 0.0)
+  refuse_overlaps(Locator(network.edges))
+}
+
+const square = rectangle(0, 0, 10, 10)
+
+test "a region that's partly or wholly inside another is refused" {
+  intruder = each(
+    rectangle(5, 5, 15, 15),
+    rectangle(2, 2, 8, 8),
+    ring([(0, 0), (5, 2), (2, 5)]),
+    ring([(5, 0), (10, 5), (5, 10), (0, 5)]),
+    ring([(0, 0), (10, 10), (20, -10)]),
+  )
+
+  expect check([Polygon { outline: square }, Polygon { outline: intruder }]) fails :overlap(0, 1, _)
+}
+
+test "an outline that crosses itself is refused, even at a corner" {
+  expect check([Polygon { outline: ring([(0, 0), (4, 4), (4, 0), (0, 4)]) }]) fails :tangled(0, _)
+  twisted = ring([(0, 0), (2, 2), (4, 4), (4, 0), (2, 2), (0, 4)])
+  expect check([Polygon { outline: twisted }]) fails :tangled(0, _)
+}
+
+test "a hole has to be inside its outline, and outside the other holes" {
+  hole = each(rectangle(20, 0, 30, 10), rectangle(8, 8, 12, 12), rectangle(3, 3, 4, 4))
+  holes = [rectangle(2, 2, 5, 5), hole]
+  expect check([Polygon { outline: square, holes }]) fails :tangled(0, _)
+  expect check([Polygon { outline: square, holes: [square] }]) fails :tangled(0, _)
+}
+
+test "an island may be in a lake, and a ring may reach its hole by a slit" {
+  check([
+    Polygon { outline: square, holes: [rectangle(2, 2, 8, 8)] },
+    Polygon { outline: rectangle(4, 4, 6, 6) },
+  ])
+  keyhole = square + ring([(0, 0), (2, 2), (2, 8), (8, 8), (8, 2), (2, 2)])
+  check([Polygon { outline: keyhole }])
+}
+
+type Coordinate = Int where 0 <= it <= 4
+data Spot { x: Coordinate, y: Coordinate }
+data Triangle { a: Spot, b: Spot, c: Spot }
+
+fn area(a: Spot, b: Spot, c: Spot) -> Int { (b.x - a.x) * (c.y - a.y) - (b.y - a.y) * (c.x - a.x) }
+
+// Two triangles share no ground exactly when a side of one has all of the other beyond it.
+fn Triangle.shuts_out(self, other: Triangle) -> Bool {
+  [(@a, @b), (@b, @c), (@c, @a)].any(((from, to)) => {
+    [other.a, other.b, other.c].all(spot => area(from, to, spot) * area(@a, @b, @c) <= 0)
+  })
+}
+
+fn Triangle.polygon(self) -> Polygon {
+  Polygon { outline: [@a, @b, @c].map(spot => Point { x: F64(spot.x), y: F64(spot.y) }) }
+}
+
+fn random_spot(edit rng: random.Rng) -> Spot { Spot { x: rng.below(5), y: rng.below(5) } }
+
+test "triangles on a small grid are refused exactly when two of them share ground" (seed: Int) {
+  var rng = random.new(seed), accepted = List<Triangle>()
+  for _ in 0..40 {
+    new = Triangle { a: random_spot(edit rng), b: random_spot(edit rng), c: random_spot(edit rng) }
+    if area(new.a, new.b, new.c) == 0 { continue }
+    polygons = (accepted + [new]).map(triangle => triangle.polygon())
+    if accepted.all(other => other.shuts_out(new) or new.shuts_out(other)) {
+      check(polygons)
+      accepted.push(new)
+    } else {
+      expect check(polygons) fails :overlap(_, _, _)
+    }
+  }
+}
