@@ -1,0 +1,32 @@
+fn rough(x1: F64, y1: F64, x2: F64, y2: F64) -> RoughEdge {
+  span = Segment { from: Point { x: x1, y: y1 }, to: Point { x: x2, y: y2 } }
+  RoughEdge { span, roughness: 1.0 }
+}
+
+test "two edges get the same fence, each from its own side" {
+  a = rough(0.1, 0.2, 7.3, 0.9).span
+  b = each(rough(0.1, 0.2, 3.3, 5.1), rough(1.7, 2.2, 9.1, 1.3), rough(7.3, 0.9, 8.0, 0.0)).span
+  line = line_between(a, b) else panic("no fence")
+  expect line_between(b, a) == line.reversed()
+}
+
+test "two banks bend within their own halves of a channel" (seed: Int) {
+  survey = Survey([rough(0.0, 1.0, 100.0, 1.0), rough(0.0, -1.0, 100.0, -1.0)], [], seed)
+  north = survey.corridor(0).bends(1)
+  south = survey.corridor(1).bends(1)
+  expect north[0].y > 0.0 and south[0].y < 0.0
+}
+
+test "a landmark narrows an edge only if it's within reach" {
+  edges = [rough(0.0, 0.0, 100.0, 0.0)]
+  free = Survey(edges, [], 1).corridor(0).bends(4)
+  expect Survey(edges, [Point { x: 50.0, y: 51.0 }], 1).corridor(0).bends(4) == free
+  gate = [Point { x: 50.0, y: 0.1 }, Point { x: 50.0, y: -0.1 }]
+  expect Survey(edges, gate, 1).corridor(0).bends(1)[0].y.abs() < 0.1 < free[7].y.abs()
+}
+
+test "edges with no room for a fence both stay straight" {
+  next = 1.0 + F64.epsilon()
+  survey = Survey([rough(1.0, 1.0, 2.0, 1.0), rough(1.0, next, 2.0, next)], [], 1)
+  expect survey.corridor(each(0, 1)).bends(3).is_empty()
+}
