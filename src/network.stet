@@ -43,6 +43,9 @@ pub fn Edge.region(self) -> Size {
   @left else @right else panic("an edge comes from a region's ring")
 }
 
+// Returns what's across the edge from `region`.
+pub fn Edge.neighbor(self) -> Size? { max(try @left, try @right) }
+
 fn Builder.add_ring(edit self, ring: [Point], region: Size, is_hole: Bool) -> List<Step> {
   sides = edges_of(ring)
   if ring.all(corner => sides[0].side_of(corner) is :on) { fail Problem.flat_ring(region) }

@@ -1,21 +1,44 @@
 import ./plane { Point }
 
+// Beyond this, the distances between points could be too large for a float.
+pub const max_coordinate = 1e300
+
 // Why a map was refused. Regions are numbered from 0, in the order they were given.
 pub type Problem =
+  // A coordinate is NaN, or beyond ±1e300.
+  | bad_coordinate(region: Size)
   // An outline or a hole doesn't have three corners that are out of line.
   | flat_ring(region: Size)
   // A region's rings cross themselves or each other, or it has a hole that isn't inside it.
   | tangled(region: Size, near: Point)
   // Two regions cover the same ground. A region around an island needs a hole for it.
   | overlap(region: Size, other: Size, near: Point)
+  // A landmark is outside its region, or on a border.
+  | stray_landmark(region: Size, landmark: Point)
+  // The roughness for a border isn't from 0 to 1.
+  | bad_roughness(region: Size, neighbor: Size?)
+  // The roughness for two regions' kinds depends on which is given first.
+  | one_sided_roughness(region: Size, neighbor: Size)
+  // The tolerance is negative, infinite or NaN.
+  | bad_tolerance
 
 Problem is Shown {
   fn text(self) -> Text {
     match self {
+      :bad_coordinate(region) => "region {region} has a coordinate that's NaN, or beyond ±1e300"
       :flat_ring(region) => "region {region} has an outline or a hole with no area"
       :tangled(region, near) =>
         "region {region} crosses itself, or has a misplaced hole, near {place(near)}"
       :overlap(region, other, near) => "regions {region} and {other} overlap near {place(near)}"
+      :stray_landmark(region, landmark) =>
+        "the landmark at {place(landmark)} isn't inside region {region}"
+      :bad_roughness(region, some(neighbor)) =>
+        "the roughness between regions {region} and {neighbor} isn't from 0 to 1"
+      :bad_roughness(region, none) =>
+        "the roughness between region {region} and the outside isn't from 0 to 1"
+      :one_sided_roughness(region, neighbor) =>
+        "the roughness between regions {region} and {neighbor} depends on which kind is first"
+      :bad_tolerance => "the tolerance has to be finite, and at least 0"
     }
   }
 }
