@@ -7,7 +7,7 @@
 pub module
 
 import ./src/locator { Locator }
-import ./src/network { Edge, Network, Step }
+import ./src/network { Boundary, Edge, Network, Step }
 import ./src/overlaps { refuse_overlaps }
 import ./src/plane
 import ./src/problem { max_coordinate }
@@ -30,6 +30,10 @@ pub data Region<Kind> {
   // These have to be inside the region, and not on its border. They'll be so at every depth.
   landmarks: List<Point> = [],
 }
+
+// One edge of the map, from corner to corner. `neighbor` is none where there's no region across
+// it, and otherwise doesn't come before `region`.
+pub data Border { region: Size, neighbor: Size?, points: List<Point> }
 
 // A map whose borders can be drawn at any depth. At depth 0 they're straight, and each further
 // depth bends every piece in two, unless its roughness is 0 or it has no room left for a float.
@@ -72,26 +76,44 @@ pub fn roughen<Kind: Copy>(
 // Returns each region's polygon, in the order that the regions were given. Every ring starts at
 // the same corner and runs the same way as it was given, and doesn't repeat its first point.
 pub fn RoughMap.polygons(self, depth: Size) -> List<Polygon> {
-  bends = List.filled_by(@network.edges.size, edge => @survey.corridor(edge).bends(depth))
-  @network.boundaries.map(boundary => Polygon {
-    outline: @ring(boundary.outline, bends),
-    holes: boundary.holes.map(hole => @ring(hole, bends)),
+  paths = List.filled_by(@network.edges.size, edge => @path(edge, depth))
+  @network.boundaries.map(boundary => polygon_of(boundary, edge => paths[edge]))
+}
+
+// Returns the same as `polygons(depth)[region]`, but only does the work for that region.
+pub fn RoughMap.polygon(self, region: Size, depth: Size) -> Polygon {
+  require region < @region_count()
+
+  polygon_of(@network.boundaries[region], edge => @path(edge, depth))
+}
+
+pub fn RoughMap.region_count(self) -> Size { @network.boundaries.size }
+
+// Returns each edge once, for drawing coasts and frontiers as lines.
+pub fn RoughMap.borders(self, depth: Size) -> List<Border> {
+  List.filled_by(@network.edges.size, i => {
+    edge = @network.edges[i]
+    Border { region: edge.region(), neighbor: edge.neighbor(), points: @path(i, depth) }
   })
 }
 
-fn RoughMap.ring(self, steps: [Step], bends: [List<Point>]) -> List<Point> {
-  var points = List<Point>()
-  for step in steps {
-    span = @network.edges[step.edge].span
-    points.push(if step.is_forward { span.from } else { span.to })
-    if step.is_forward {
-      points.extend(bends[step.edge])
-    } else {
-      points.append(bends[step.edge].reversed())
-    }
-  }
+fn RoughMap.path(self, edge: Size, depth: Size) -> List<Point> {
+  @survey.corridor(edge).path(depth)
+}
 
-  points
+fn polygon_of(boundary: Boundary, path_of: fn(Size) -> List<Point>) -> Polygon {
+  Polygon {
+    outline: walk(boundary.outline, path_of),
+    holes: boundary.holes.map(hole => walk(hole, path_of)),
+  }
+}
+
+// Each step leaves out its last point, since the next one starts there.
+fn walk(steps: [Step], path_of: fn(Size) -> List<Point>) -> List<Point> {
+  steps.flat_map(step => {
+    path = path_of(step.edge)
+    if step.is_forward { path[..path.size - 1] } else { path[1..].reversed() }
+  })
 }
 
 fn largest_coordinate<Kind>(regions: [Region<Kind>]) -> F64 fails Problem {

@@ -28,6 +28,21 @@ test "each kind of border has its own roughness, and neighbors share its points"
   expect west.outline[2..9].all(bend => bend.x != 10.0)
 }
 
+test "one region can be drawn by itself" {
+  var regions = shore()
+  regions[1].holes.push(rectangle(13, 3, 16, 6))
+  map = roughen(regions, wild)
+  expect map.region_count() == 2 and map.polygons(4) == [map.polygon(0, 4), map.polygon(1, 4)]
+}
+
+test "each border is listed once, with its regions and the points of their outlines" {
+  map = roughen(shore(), only_coasts)
+  borders = map.borders(3)
+  expect borders.map(border => (border.region, border.neighbor))
+    == [(0, none), (0, 1), (0, none), (0, none), (1, none), (1, none), (1, none)]
+  expect borders[1].points == map.polygon(0, 3).outline[1..10]
+}
+
 test "the seed chooses the bends" {
   expect roughen(shore(), wild, seed: 1).polygons(3) == roughen(shore(), wild, seed: 1).polygons(3)
   expect roughen(shore(), wild, seed: 1).polygons(3) != roughen(shore(), wild, seed: 2).polygons(3)

@@ -61,6 +61,9 @@ pub fn Corridor.new(
   Corridor { span, roughness, bounds: reach(span, roughness), fences, key: splitmix.mix(key) }
 }
 
+// Returns the whole edge, from one end to the other.
+pub fn Corridor.path(self, depth: Size) -> List<Point> { [@span.from] + @bends(depth) + [@span.to] }
+
 // Returns the points between the span's ends, in order.
 pub fn Corridor.bends(self, depth: Size) -> List<Point> {
   var points = List<Point>()
