@@ -48,6 +48,7 @@ fn BoundsTree.search(self, height: Size, first: Size, area: Bounds, edit found: 
     if height == 0 {
       found.push(@positions[first + i])
     } else {
+      // allow(deep-input): Each level is an eighth the size of the last, so there are at most 20.
       @search(height - 1, (first + i) * fanout, area, edit found)
     }
   }

@@ -76,6 +76,8 @@ fn Corridor.add_bends(self, depth: Size, edit points: List<Point>) {
 
   if depth == 0 { return }
   (first, second) = @halves() else return
+
+  // allow(deep-input): The points double at each level, so memory runs out long before the stack.
   first.add_bends(depth - 1, edit points)
   points.push(first.span.to)
   second.add_bends(depth - 1, edit points)
