@@ -1,0 +1,178 @@
+// Tries the rules in NOTES.md on maps that are meant to be awkward.
+
+import math { tau }
+import random
+import rugged { Point, Polygon, Region, RoughMap, roughen }
+import ../demo/voronoi
+import ./judge
+import ./shapes { point, rectangle, ring }
+
+// Most borders are as rough as they can be, and the rest are mild or straight.
+fn roughness(kind: Int, other: Int?) -> F64 {
+  [1.0, 1.0, 0.3, 1.0, 0.0][(kind + (other else 0)) % 5]
+}
+
+fn wild(_kind: Int, _other: Int?) -> F64 { 1.0 }
+
+fn expect_rules(regions: [Region<Int>], map: RoughMap, depth: Size) {
+  straight = map.polygons(0)
+  var coarse = copy straight
+  for level in 1..=depth {
+    fine = map.polygons(level)
+    judge.expect_refinement(coarse, fine)
+    expect not judge.has_crossing(fine)
+    judge.expect_landmarks_at_home(regions, fine)
+    coarse = fine
+  }
+
+  judge.expect_refinement(straight, coarse)
+}
+
+// Adds landmarks that are between a tenth and a billionth of an edge's length from it.
+fn with_close_landmarks(take region: Region<Int>, edit rng: random.Rng) -> Region<Int> {
+  polygon = Polygon { outline: region.outline, holes: region.holes }
+  for i, from in polygon.outline {
+    along = polygon.outline[(i + 1) % polygon.outline.size] - from
+    aside = Point { x: along.y, y: -along.x } * F64(10).powi(-1 - rng.below(9))
+    foot = from + along * rng.float()
+    for landmark in [foot + aside, foot - aside] {
+      if rng.chance(0.5) and judge.is_strictly_inside(landmark, polygon) {
+        region.landmarks.push(landmark)
+      }
+    }
+  }
+
+  region
+}
+
+fn cell_map(columns: Size, rows: Size, seed: Int) -> List<Region<Int>> {
+  var regions = List<Region<Int>>()
+  for kind, cell in voronoi.cells(columns, rows, seed) {
+    regions.push(Region { kind, outline: cell.outline, landmarks: [cell.site] })
+  }
+
+  regions
+}
+
+fn moved(regions: [Region<Int>], to: fn(Point) -> Point) -> List<Region<Int>> {
+  regions.map(region => Region {
+    ..region,
+    outline: region.outline.map(to),
+    landmarks: region.landmarks.map(to),
+  })
+}
+
+test "computed cells keep the rules, with landmarks just inside their edges" {
+  seed = each(0..12)
+  var rng = random.new(seed)
+  regions = cell_map(3, 3, seed).map(region => with_close_landmarks(region, edit rng))
+  expect_rules(regions, roughen(regions, roughness, seed), 4)
+}
+
+test "cells whose corners differ by rounding are sealed, all the way out to the frame" {
+  seed = each(0..12)
+  map = roughen(cell_map(5, 4, seed), (_, other) => if other is none { 0.0 } else { 1.0 }, seed)
+  for (a, b) in judge.unshared_pieces(map.polygons(3)) {
+    expect (a.x == b.x and [0.0, 5.0].has(a.x)) or (a.y == b.y and [0.0, 4.0].has(a.y))
+  }
+}
+
+// Scatters triangles on a small grid, keeping those that fit. They touch at corners and partway
+// along edges, and leave slivers and pockets between them.
+test "scattered triangles keep the rules, and keep their corners" {
+  seed = each(0..20)
+  var rng = random.new(seed), regions = List<Region<Int>>()
+  for kind in 0..60 {
+    region = Region { kind, outline: List.filled_by(3, _ => point(rng.below(7), rng.below(7))) }
+    _ = roughen(regions + [region], roughness) catch _ { continue }
+    regions.push(with_close_landmarks(region, edit rng))
+  }
+
+  map = roughen(regions, roughness, seed)
+  expect_rules(regions, map, 4)
+  for i, polygon in map.polygons(4) {
+    expect polygon.outline.filter(p => regions[i].outline.has(p)) == regions[i].outline
+  }
+}
+
+test "an islet off a long coast is never swallowed, and nor is its lake" {
+  lake = rectangle(498, 1004, 502, 1008)
+  islet = rectangle(495, 1001, 505, 1011)
+  regions: List<Region<Int>> = [
+    Region { kind: 0, outline: rectangle(0, 0, 1000, 1000) },
+    Region { kind: 1, outline: rectangle(0, 1000, 1000, 2000), holes: [islet] },
+    Region { kind: 2, outline: islet, holes: [lake] },
+  ]
+
+  map = roughen(regions, wild, each(0..10))
+  expect_rules(regions, map, 5)
+  for depth in 1..=5 {
+    mainland = map.polygon(0, depth)
+    expect not islet.any(corner => judge.is_strictly_inside(corner, mainland))
+    expect lake.all(corner => judge.is_strictly_inside(corner, Polygon {
+      outline: map.polygon(2, depth).outline,
+    }))
+  }
+}
+
+test "thin wedges around one junction keep the rules" {
+  seed = each(0..4)
+  var rng = random.new(seed)
+  rim = List.filled_by(24, i => {
+    angle = tau * (F64(i) / 24.0).powi(4)
+    Point { x: angle.cos(), y: angle.sin() } * (0.1 + rng.float())
+  })
+
+  regions =
+    List.filled_by(23, i => Region { kind: Int(i), outline: [point(0, 0), rim[i], rim[i + 1]] })
+  expect_rules(regions, roughen(regions, wild, seed), 4)
+}
+
+test "a squashed map keeps the rules" {
+  seed = each(0..4)
+  squash = each(1e-2, 1e-8)
+  regions = moved(cell_map(3, 3, seed), p => Point { x: p.x + p.y * squash, y: p.x - p.y * squash })
+  expect_rules(regions, roughen(regions, wild, seed), 3)
+}
+
+// Floats are an eighth apart here, so most bends are rounded by a good part of their corridor.
+test "the rules hold down to the last bit of a float" {
+  seed = each(0..20)
+  corners = [
+    ring([(0, 0), (9, 1), (4, 7)]),
+    ring([(9, 1), (11, 9), (4, 7)]),
+    ring([(0, 0), (4, 7), (3, 7)]),
+  ]
+  landmarks = ring([(5, 1), (7, 4), (3, 6)])
+  near =
+    List.filled_by(3, i => Region { kind: Int(i), outline: corners[i], landmarks: [landmarks[i]] })
+  regions = moved(near, p => p + Point { x: 1e15, y: 1e15 })
+  map = roughen(regions, wild, seed, tolerance: 0.0)
+  expect_rules(regions, map, 9)
+  expect map.polygon(1, 9).outline.size > 20
+}
+
+test "a huge or a tiny map is roughened as much as any other" {
+  scale = each(1e-290, 1e299)
+  regions = moved(cell_map(2, 2, 1), p => p * scale)
+  map = roughen(regions, wild)
+  expect map.borders(3).all(border => border.points.size == 9)
+}
+
+test "the borders don't depend on the order of the regions, or on which way their rings run" {
+  given = cell_map(3, 3, 5)
+  welded = roughen(given, roughness).polygons(0)
+  regions = List.filled_by(given.size, i => Region { ..given[i], outline: welded[i].outline })
+  backward =
+    regions.reversed().map(region => Region { ..region, outline: region.outline.reversed() })
+  paths = roughen(regions, roughness).borders(3).map(border => border.points)
+  others = roughen(backward, roughness).borders(3).map(border => border.points)
+  expect others.size == paths.size and others.all(path => paths.has(path))
+}
+
+test "editing one end of a map leaves the other end alone" {
+  var regions = cell_map(12, 1, 3)
+  before = roughen(regions, wild).polygon(11, 4)
+  _ = regions.remove(0)
+  expect roughen(regions, wild).polygon(10, 4) == before
+}
