@@ -15,6 +15,10 @@ pub fn Bounds.has(self, point: Point) -> Bool {
 }
 
 pub fn Bounds.overlaps(self, other: Bounds) -> Bool {
+  claim every point: Point {
+    if @has(point) and other.has(point) { result }
+  }
+
   @low.x <= other.high.x
     and other.low.x <= @high.x
     and @low.y <= other.high.y
@@ -31,6 +35,10 @@ pub fn Bounds.union(self, other: Bounds) -> Bounds {
 }
 
 pub fn Bounds.intersection(self, other: Bounds) -> Bounds {
+  claim every point: Point {
+    if result.has(point) { @has(point) and other.has(point) }
+  }
+
   Bounds { low: highest(@low, other.low), high: lowest(@high, other.high) }
 }
 

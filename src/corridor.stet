@@ -61,17 +61,36 @@ pub fn Corridor.new(
   Corridor { span, roughness, bounds: reach(span, roughness), fences, key: splitmix.mix(key) }
 }
 
+// Says whether the edge may go through a point: it's in the rectangle, and it's on the near side
+// of each fence or else clear of that fence's obstacle.
+pub spec fn Corridor.permits(self, point: Point) -> Bool {
+  opaque
+
+  @bounds.has(point) and every fence in @fences { fence.is_kept_by(point) }
+}
+
+spec fn Fence.is_kept_by(self, point: Point) -> Bool {
+  opaque
+
+  @line.side_of(point) is :left or not @obstacle.has(point)
+}
+
 // Returns the whole edge, from one end to the other.
 pub fn Corridor.path(self, depth: Size) -> List<Point> { [@span.from] + @bends(depth) + [@span.to] }
 
 // Returns the points between the span's ends, in order.
 pub fn Corridor.bends(self, depth: Size) -> List<Point> {
+  claim identical(result, bends_of(self, depth))
+  claim every point in result { @permits(point) }
+
   var points = List<Point>()
   @add_bends(depth, edit points)
+  proof bends_are_permitted(self, depth)
   points
 }
 
 fn Corridor.add_bends(self, depth: Size, edit points: List<Point>) {
+  claim identical(points, old points + bends_of(self, depth))
   decreases depth
 
   if depth == 0 { return }
@@ -85,6 +104,11 @@ fn Corridor.add_bends(self, depth: Size, edit points: List<Point>) {
 
 // Returns none if the piece has to stay straight.
 fn Corridor.halves(self) -> (Corridor, Corridor)? {
+  // The bend is inside this corridor, and so are both of the smaller ones.
+  claim if result is some((first, second)) {
+    @permits(first.span.to) and first.is_within(self) and second.is_within(self)
+  }
+
   if @roughness == 0.0 { return none }
   var state = @key
   bend = try @choose_bend(edit state)
@@ -102,6 +126,12 @@ fn Corridor.halves(self) -> (Corridor, Corridor)? {
 }
 
 fn Corridor.half(self, span: Segment, bounds: Bounds, new_fence: Fence, key: u64) -> Corridor {
+  proved require every point: Point {
+    if bounds.has(point) { @bounds.has(point) }
+  }
+
+  claim result.is_within(self) and identical(result.span, span)
+
   var fences = @fences.filter(fence => fence.obstacle.overlaps(bounds))
   fences.push(new_fence)
   Corridor { span, roughness: @roughness, bounds, fences, key }
@@ -109,6 +139,8 @@ fn Corridor.half(self, span: Segment, bounds: Bounds, new_fence: Fence, key: u64
 
 // Returns none if the corridor is too narrow to hold a float near its middle.
 fn Corridor.choose_bend(self, edit state: u64) -> Point? {
+  claim if result is some(bend) { @permits(bend) }
+
   along = @span.to - @span.from
   middle = @span.from + along * (0.5 + max_slide * signed_fraction(edit state))
   var offset = turned_right(along) * (@roughness * max_offset * signed_fraction(edit state))
@@ -122,10 +154,36 @@ fn Corridor.choose_bend(self, edit state: u64) -> Point? {
 }
 
 fn Corridor.has(self, point: Point) -> Bool {
+  claim if result { @permits(point) }
+
   @bounds.has(point) and @fences.all(fence => fence.line.side_of(point) is :left)
 }
 
 // Returns a random number from -1 to 1.
 fn signed_fraction(edit state: u64) -> F64 {
   F64(splitmix.next(edit state) >> 11) / F64(1 << 52) - 1.0
+}
+
+spec fn Corridor.is_within(self, outer: Corridor) -> Bool {
+  every point: Point {
+    if @permits(point) { outer.permits(point) }
+  }
+}
+
+pub spec fn bends_of(corridor: Corridor, depth: Int) -> [Point] {
+  decreases max(depth, 0)
+
+  if depth <= 0 { return [] }
+  (first, second) = corridor.halves() else return []
+  bends_of(first, depth - 1) + [first.span.to] + bends_of(second, depth - 1)
+}
+
+proof fn bends_are_permitted(corridor: Corridor, depth: Size) {
+  claim every point in bends_of(corridor, depth) { corridor.permits(point) }
+  decreases depth
+
+  if depth > 0 and corridor.halves() is some((first, second)) {
+    bends_are_permitted(first, depth - 1)
+    bends_are_permitted(second, depth - 1)
+  }
 }

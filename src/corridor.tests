@@ -1,3 +1,6 @@
+import random
+import ./survey { RoughEdge, Survey }
+
 const span = Segment { from: Point { x: 0.0, y: 0.0 }, to: Point { x: 100.0, y: 0.0 } }
 
 fn fence_for(landmark: Point) -> Fence {
@@ -48,4 +51,37 @@ test "bending stops when the floats run out, whatever the depth" {
   short = Segment { from: Point { x: far, y: far }, to: Point { x: far + 8.0, y: far + 3.0 } }
   corridor = Corridor(short, 1.0, 1, [])
   expect corridor.bends(1_000_000) == corridor.bends(30) and corridor.bends(30).size > 10
+}
+
+fn Corridor.is_open_to(self, point: Point) -> Bool {
+  @bounds.has(point)
+    and @fences.all(fence => fence.line.side_of(point) is :left or not fence.obstacle.has(point))
+}
+
+// Bends seldom reach the rim of a corridor, so a small overlap could go unseen in the outlines.
+test "no spot is in two edges' corridors, or in both halves of one" {
+  seed = each(0..20)
+  var rng = random.new(seed), spans = List<Segment>()
+  for _ in 0..30 {
+    from = random_point(edit rng)
+    new = Segment { from, to: from + random_point(edit rng) * 0.4 }
+    if not spans.any(other => other.collides_with(new)) { spans.push(new) }
+  }
+
+  map = Survey(spans.map(edge => RoughEdge { span: edge, roughness: 1.0 }), [], seed)
+  corridors = List.filled_by(spans.size, i => map.corridor(i))
+  halves = corridors.flat_map(corridor => {
+    (first, second) = corridor.halves() else panic("there's room to bend")
+    [first, second]
+  })
+
+  for _ in 0..1000 {
+    spot = random_point(edit rng)
+    expect corridors.count(corridor => corridor.is_open_to(spot)) <= 1
+    expect halves.count(half => half.is_open_to(spot)) <= 1
+  }
+}
+
+fn random_point(edit rng: random.Rng) -> Point {
+  Point { x: rng.float() - 0.5, y: rng.float() - 0.5 }
 }
