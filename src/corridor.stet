@@ -12,6 +12,7 @@ import splitmix
 import ./bounds { Bounds }
 import ./divider
 import ./plane { Point, Segment, direction, turned_right }
+import ./subsequence { joined, passes_through }
 
 // These are fractions of a piece's length. At a roughness of 1, a bend may be `max_offset` to one
 // side, and it and all the later ones stay within `max_reach`.
@@ -185,5 +186,25 @@ proof fn bends_are_permitted(corridor: Corridor, depth: Size) {
   if depth > 0 and corridor.halves() is some((first, second)) {
     bends_are_permitted(first, depth - 1)
     bends_are_permitted(second, depth - 1)
+  }
+}
+
+pub proof fn bends_are_kept(corridor: Corridor, coarse: Size, fine: Size) {
+  require coarse <= fine
+
+  claim passes_through(bends_of(corridor, fine), bends_of(corridor, coarse))
+  decreases coarse
+
+  if coarse > 0 and corridor.halves() is some((first, second)) {
+    bends_are_kept(first, coarse - 1, fine - 1)
+    bends_are_kept(second, coarse - 1, fine - 1)
+    bend = [first.span.to]
+    joined(bends_of(first, fine - 1), bends_of(first, coarse - 1), bend, bend)
+    joined(
+      bends_of(first, fine - 1) + bend,
+      bends_of(first, coarse - 1) + bend,
+      bends_of(second, fine - 1),
+      bends_of(second, coarse - 1),
+    )
   }
 }

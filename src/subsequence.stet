@@ -1,0 +1,49 @@
+// What it means, in a claim, for one path to pass through all the points of another.
+
+import ./plane { Point }
+
+// Says whether `fine` has all the points of `coarse`, in the same order.
+pub spec fn passes_through(fine: [Point], coarse: [Point]) -> Bool {
+  decreases fine.size
+
+  if coarse.size == 0 { return true }
+  if fine.size == 0 { return false }
+  passes_through(fine[1..], coarse)
+    or (identical(fine[0], coarse[0]) and passes_through(fine[1..], coarse[1..]))
+}
+
+pub proof fn joined(fine: [Point], coarse: [Point], more_fine: [Point], more_coarse: [Point]) {
+  require passes_through(fine, coarse), passes_through(more_fine, more_coarse)
+
+  claim passes_through(fine + more_fine, coarse + more_coarse)
+  decreases fine.size
+
+  if fine.size > 0 {
+    prove identical((fine + more_fine)[1..], fine[1..] + more_fine)
+    if passes_through(fine[1..], coarse) {
+      joined(fine[1..], coarse, more_fine, more_coarse)
+    } else {
+      prove identical((coarse + more_coarse)[1..], coarse[1..] + more_coarse)
+      joined(fine[1..], coarse[1..], more_fine, more_coarse)
+    }
+  }
+}
+
+pub proof fn backward(fine: [Point], coarse: [Point]) {
+  require passes_through(fine, coarse)
+
+  claim passes_through(fine.reversed(), coarse.reversed())
+  decreases fine.size
+
+  if coarse.size > 0 {
+    prove identical(fine.reversed(), fine[1..].reversed() + [fine[0]])
+    if passes_through(fine[1..], coarse) {
+      backward(fine[1..], coarse)
+      joined(fine[1..].reversed(), coarse.reversed(), [fine[0]], [])
+    } else {
+      prove identical(coarse.reversed(), coarse[1..].reversed() + [coarse[0]])
+      backward(fine[1..], coarse[1..])
+      joined(fine[1..].reversed(), coarse[1..].reversed(), [fine[0]], [coarse[0]])
+    }
+  }
+}
