@@ -76,15 +76,15 @@ pub fn roughen<Kind: Copy>(
 // Returns each region's polygon, in the order that the regions were given. Every ring starts at
 // the same corner and runs the same way as it was given, and doesn't repeat its first point.
 pub fn RoughMap.polygons(self, depth: Size) -> List<Polygon> {
-  paths = List.filled_by(@network.edges.size, edge => @path(edge, depth))
-  @network.boundaries.map(boundary => polygon_of(boundary, edge => paths[edge]))
+  bends = List.filled_by(@network.edges.size, edge => @survey.bends(edge, depth))
+  @network.boundaries.map(boundary => @trace(boundary, edge => bends[edge]))
 }
 
 // Returns the same as `polygons(depth)[region]`, but only does the work for that region.
 pub fn RoughMap.polygon(self, region: Size, depth: Size) -> Polygon {
   require region < @region_count()
 
-  polygon_of(@network.boundaries[region], edge => @path(edge, depth))
+  @trace(@network.boundaries[region], edge => @survey.bends(edge, depth))
 }
 
 pub fn RoughMap.region_count(self) -> Size { @network.boundaries.size }
@@ -93,27 +93,28 @@ pub fn RoughMap.region_count(self) -> Size { @network.boundaries.size }
 pub fn RoughMap.borders(self, depth: Size) -> List<Border> {
   List.filled_by(@network.edges.size, i => {
     edge = @network.edges[i]
-    Border { region: edge.region(), neighbor: edge.neighbor(), points: @path(i, depth) }
+    points = [edge.span.from] + @survey.bends(i, depth) + [edge.span.to]
+    Border { region: edge.region(), neighbor: edge.neighbor(), points }
   })
 }
 
-fn RoughMap.path(self, edge: Size, depth: Size) -> List<Point> {
-  @survey.corridor(edge).path(depth)
-}
-
-fn polygon_of(boundary: Boundary, path_of: fn(Size) -> List<Point>) -> Polygon {
+fn RoughMap.trace(self, boundary: Boundary, bends_of: fn(Size) -> List<Point>) -> Polygon {
   Polygon {
-    outline: walk(boundary.outline, path_of),
-    holes: boundary.holes.map(hole => walk(hole, path_of)),
+    outline: @walk(boundary.outline, bends_of),
+    holes: boundary.holes.map(hole => @walk(hole, bends_of)),
   }
 }
 
-// Each step leaves out its last point, since the next one starts there.
-fn walk(steps: [Step], path_of: fn(Size) -> List<Point>) -> List<Point> {
-  steps.flat_map(step => {
-    path = path_of(step.edge)
-    if step.is_forward { path[..path.size - 1] } else { path[1..].reversed() }
-  })
+fn RoughMap.walk(self, steps: [Step], bends_of: fn(Size) -> List<Point>) -> List<Point> {
+  var points = List<Point>()
+  for step in steps {
+    span = @network.edges[step.edge].span
+    bends = bends_of(step.edge)
+    points.push(if step.is_forward { span.from } else { span.to })
+    points.append(if step.is_forward { bends } else { bends.reversed() })
+  }
+
+  points
 }
 
 fn largest_coordinate<Kind>(regions: [Region<Kind>]) -> F64 fails Problem {

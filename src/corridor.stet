@@ -76,9 +76,6 @@ spec fn Fence.is_kept_by(self, point: Point) -> Bool {
   @line.side_of(point) is :left or not @obstacle.has(point)
 }
 
-// Returns the whole edge, from one end to the other.
-pub fn Corridor.path(self, depth: Size) -> List<Point> { [@span.from] + @bends(depth) + [@span.to] }
-
 // Returns the points between the span's ends, in order.
 pub fn Corridor.bends(self, depth: Size) -> List<Point> {
   claim identical(result, bends_of(self, depth))
@@ -103,14 +100,13 @@ fn Corridor.add_bends(self, depth: Size, edit points: List<Point>) {
   second.add_bends(depth - 1, edit points)
 }
 
-// Returns none if the piece has to stay straight.
+// Returns none if the piece has no room to bend.
 fn Corridor.halves(self) -> (Corridor, Corridor)? {
   // The bend is inside this corridor, and so are both of the smaller ones.
   claim if result is some((first, second)) {
     @permits(first.span.to) and first.is_within(self) and second.is_within(self)
   }
 
-  if @roughness == 0.0 { return none }
   var state = @key
   bend = try @choose_bend(edit state)
   first = Segment { from: @span.from, to: bend }

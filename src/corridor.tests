@@ -29,10 +29,9 @@ test "an edge stays within its reach, and never touches itself" (seed: Int) {
   }
 }
 
-test "a rougher edge wanders further, and a roughness of 0 is straight" (seed: Int) {
+test "a rougher edge wanders further" (seed: Int) {
   rough = Corridor(span, 0.8, seed, []).bends(5)
   expect widest(rough) > 2.0 * widest(Corridor(span, 0.1, seed, []).bends(5))
-  expect Corridor(span, 0.0, seed, []).bends(5).is_empty()
 }
 
 test "an edge narrows to pass between two landmarks, and wanders freely away from them" {
@@ -69,7 +68,7 @@ test "no spot is in two edges' corridors, or in both halves of one" {
   }
 
   map = Survey(spans.map(edge => RoughEdge { span: edge, roughness: 1.0 }), [], seed)
-  corridors = List.filled_by(spans.size, i => map.corridor(i))
+  corridors = List.filled_by(spans.size, i => map.corridor(i) else panic("there's room for fences"))
   halves = corridors.flat_map(corridor => {
     (first, second) = corridor.halves() else panic("there's room to bend")
     [first, second]

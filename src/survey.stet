@@ -26,14 +26,18 @@ pub fn Survey.new(take edges: List<RoughEdge>, take landmarks: List<Point>, seed
   Survey { edges, reaches, landmarks, landmark_tree, seed }
 }
 
-// An edge with no room for a fence stays straight. If another edge is the cause, so does that one.
-pub fn Survey.corridor(self, position: Size) -> Corridor {
+// Returns the points between an edge's ends, in order.
+pub fn Survey.bends(self, edge: Size, depth: Size) -> List<Point> {
+  corridor = @corridor(edge) else return []
+  corridor.bends(depth)
+}
+
+// Returns none for an edge that stays straight, since its roughness is 0 or there's no room for
+// one of its fences. If that fence is with another edge, the other one stays straight too.
+pub fn Survey.corridor(self, position: Size) -> Corridor? {
   edge = @edges[position]
-  if edge.roughness > 0.0 and @fences_around(edge) is some(fences) {
-    Corridor(edge.span, edge.roughness, @seed, fences)
-  } else {
-    Corridor(edge.span, 0.0, @seed, [])
-  }
+  if edge.roughness == 0.0 { return none }
+  Corridor(edge.span, edge.roughness, @seed, try @fences_around(edge))
 }
 
 fn Survey.fences_around(self, edge: RoughEdge) -> List<Fence>? {
