@@ -6,12 +6,15 @@
 
 pub module
 
+part proofs/refinement
+
+import ./src/corridor { Roughness, bends_are_kept }
 import ./src/locator { Locator }
 import ./src/network { Boundary, Edge, Network, Step }
 import ./src/overlaps { refuse_overlaps }
 import ./src/plane
 import ./src/problem { max_coordinate }
-import ./src/corridor { Roughness }
+import ./src/subsequence { backward, joined, passes_through }
 import ./src/survey { RoughEdge, Survey }
 
 pub type Point = plane.Point
@@ -76,21 +79,35 @@ pub fn roughen<Kind: Copy>(
 // Returns each region's polygon, in the order that the regions were given. Every ring starts at
 // the same corner and runs the same way as it was given, and doesn't repeat its first point.
 pub fn RoughMap.polygons(self, depth: Size) -> List<Polygon> {
-  bends = List.filled_by(@network.edges.size, edge => @survey.bends(edge, depth))
-  @network.boundaries.map(boundary => @trace(boundary, edge => bends[edge]))
+  claim result.size == @region_count()
+  claim every region, polygon in result { @is_drawn(polygon, @network.boundaries[region], depth) }
+
+  // Most edges are in two rings, and this saves bending them twice.
+  cache = List.filled_by(@network.edges.size, edge => @survey.bends(edge, depth))
+  @network.boundaries.map(boundary => @trace(boundary, depth, cache))
 }
 
 // Returns the same as `polygons(depth)[region]`, but only does the work for that region.
 pub fn RoughMap.polygon(self, region: Size, depth: Size) -> Polygon {
   require region < @region_count()
 
-  @trace(@network.boundaries[region], edge => @survey.bends(edge, depth))
+  claim @is_drawn(result, @network.boundaries[region], depth)
+
+  @trace(@network.boundaries[region], depth, cache: [])
 }
 
 pub fn RoughMap.region_count(self) -> Size { @network.boundaries.size }
 
 // Returns each edge once, for drawing coasts and frontiers as lines.
 pub fn RoughMap.borders(self, depth: Size) -> List<Border> {
+  claim result.size == @network.edges.size
+  claim every i, border in result {
+    identical(
+      border.points,
+      @stretch(Step { edge: i, is_forward: true }, depth) + [@network.edges[i].span.to],
+    )
+  }
+
   List.filled_by(@network.edges.size, i => {
     edge = @network.edges[i]
     points = [edge.span.from] + @survey.bends(i, depth) + [edge.span.to]
@@ -98,18 +115,29 @@ pub fn RoughMap.borders(self, depth: Size) -> List<Border> {
   })
 }
 
-fn RoughMap.trace(self, boundary: Boundary, bends_of: fn(Size) -> List<Point>) -> Polygon {
+// `cache` has every edge's bends, or else is empty.
+fn RoughMap.trace(self, boundary: Boundary, depth: Size, cache: [List<Point>]) -> Polygon {
+  proved require @is_cache(cache, depth)
+
+  claim @is_drawn(result, boundary, depth)
+
   Polygon {
-    outline: @walk(boundary.outline, bends_of),
-    holes: boundary.holes.map(hole => @walk(hole, bends_of)),
+    outline: @walk(boundary.outline, depth, cache),
+    holes: boundary.holes.map(hole => @walk(hole, depth, cache)),
   }
 }
 
-fn RoughMap.walk(self, steps: [Step], bends_of: fn(Size) -> List<Point>) -> List<Point> {
+fn RoughMap.walk(self, steps: [Step], depth: Size, cache: [List<Point>]) -> List<Point> {
+  proved require @is_cache(cache, depth)
+
+  claim identical(result, @ring(steps, depth))
+
   var points = List<Point>()
-  for step in steps {
+  for i, step in steps {
+    invariant identical(points, @ring(steps[..i], depth))
+
     span = @network.edges[step.edge].span
-    bends = bends_of(step.edge)
+    bends = if cache.is_empty() { @survey.bends(step.edge, depth) } else { cache[step.edge] }
     points.push(if step.is_forward { span.from } else { span.to })
     points.append(if step.is_forward { bends } else { bends.reversed() })
   }
@@ -146,4 +174,56 @@ fn roughness_of<Kind: Copy>(
   }
 
   answer
+}
+
+// What one step adds to a ring: the corner that it leaves, and then its edge's bends. Neighbors
+// step along the same edge, so they get the same points.
+spec fn RoughMap.stretch(self, step: Step, depth: Size) -> [Point] {
+  edge = @network.edges.get(step.edge) else return []
+  bends = @survey.bends_at(step.edge, depth)
+  if step.is_forward { [edge.span.from] + bends } else { [edge.span.to] + bends.reversed() }
+}
+
+spec fn RoughMap.ring(self, steps: [Step], depth: Size) -> [Point] {
+  decreases steps.size
+
+  last = steps.last() else return []
+  @ring(steps[..steps.size - 1], depth) + @stretch(last, depth)
+}
+
+spec fn RoughMap.is_drawn(self, polygon: Polygon, boundary: Boundary, depth: Size) -> Bool {
+  identical(polygon.outline, @ring(boundary.outline, depth))
+    and polygon.holes.size == boundary.holes.size
+    and every i, hole in polygon.holes { identical(hole, @ring(boundary.holes[i], depth)) }
+}
+
+spec fn RoughMap.is_cache(self, cache: [List<Point>], depth: Size) -> Bool {
+  every edge, bends in cache { identical(bends, @survey.bends_at(edge, depth)) }
+}
+
+// A finer polygon passes through all the points of a coarser one, in the same order.
+pub proof fn finer_keeps_coarser(map: RoughMap, region: Size, coarse: Size, fine: Size) {
+  require region < map.region_count(), coarse <= fine
+
+  claim if map.polygon(region, fine) returns finer {
+    if map.polygon(region, coarse) returns coarser { is_refinement(finer, coarser) }
+  }
+
+  claim if map.polygons(fine) returns finer {
+    if map.polygons(coarse) returns coarser { is_refinement(finer[region], coarser[region]) }
+  }
+
+  boundary = map.network.boundaries[region]
+  ring_is_kept(map, boundary.outline, coarse, fine)
+  prove every hole in boundary.holes {
+    passes_through(map.ring(hole, fine), map.ring(hole, coarse))
+  } by {
+    ring_is_kept(map, hole, coarse, fine)
+  }
+}
+
+pub spec fn is_refinement(fine: Polygon, coarse: Polygon) -> Bool {
+  passes_through(fine.outline, coarse.outline)
+    and fine.holes.size == coarse.holes.size
+    and every i, hole in fine.holes { passes_through(hole, coarse.holes[i]) }
 }

@@ -5,7 +5,7 @@
 
 import ./bounds { Bounds }
 import ./bounds_tree { BoundsTree }
-import ./corridor { Corridor, Fence, Roughness, reach }
+import ./corridor { Corridor, Fence, Roughness, bends_of, reach }
 import ./divider
 import ./plane { Point, Segment, precedes }
 
@@ -28,8 +28,17 @@ pub fn Survey.new(take edges: List<RoughEdge>, take landmarks: List<Point>, seed
 
 // Returns the points between an edge's ends, in order.
 pub fn Survey.bends(self, edge: Size, depth: Size) -> List<Point> {
+  claim identical(result, @bends_at(edge, depth))
+
   corridor = @corridor(edge) else return []
   corridor.bends(depth)
+}
+
+pub spec fn Survey.bends_at(self, edge: Size, depth: Size) -> [Point] {
+  opaque
+
+  corridor = @corridor(edge) else return []
+  bends_of(corridor, depth)
 }
 
 // Returns none for an edge that stays straight, since its roughness is 0 or there's no room for

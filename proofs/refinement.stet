@@ -1,0 +1,37 @@
+// The steps that take `finer_keeps_coarser` from one edge to a whole ring.
+
+part of rugged
+
+proof fn ring_is_kept(map: RoughMap, steps: [Step], coarse: Size, fine: Size) {
+  require coarse <= fine
+
+  claim passes_through(map.ring(steps, fine), map.ring(steps, coarse))
+  decreases steps.size
+
+  if steps.last() is some(last) {
+    before = steps[..steps.size - 1]
+    ring_is_kept(map, before, coarse, fine)
+    stretch_is_kept(map, last, coarse, fine)
+    joined(
+      map.ring(before, fine),
+      map.ring(before, coarse),
+      map.stretch(last, fine),
+      map.stretch(last, coarse),
+    )
+  }
+}
+
+proof fn stretch_is_kept(map: RoughMap, step: Step, coarse: Size, fine: Size) {
+  require coarse <= fine
+
+  claim passes_through(map.stretch(step, fine), map.stretch(step, coarse))
+
+  if map.network.edges.get(step.edge) is some(edge) {
+    many = map.survey.bends_at(step.edge, fine)
+    few = map.survey.bends_at(step.edge, coarse)
+    if map.survey.corridor(step.edge) is some(found) { bends_are_kept(found, coarse, fine) }
+    backward(many, few)
+    joined([edge.span.from], [edge.span.from], many, few)
+    joined([edge.span.to], [edge.span.to], many.reversed(), few.reversed())
+  }
+}
