@@ -4,7 +4,6 @@
 // "Left" and "counterclockwise" are as seen with the y axis pointing up.
 
 import big { Integer, Nat }
-import hint
 import vectors { Vec2 }
 
 pub type Point = Vec2<F64>
@@ -52,7 +51,6 @@ pub fn Segment.side_of(self, point: Point) -> Side {
 }
 
 fn Segment.exact_side_of(self, point: Point) -> Side {
-  hint.no_inline()
   leftward = exact_difference(@to.x, @from.x).mul(exact_difference(point.y, @from.y))
   rightward = exact_difference(@to.y, @from.y).mul(exact_difference(point.x, @from.x))
   order = leftward.compare(rightward)
