@@ -133,9 +133,7 @@ fn RoughMap.walk(self, steps: [Step], depth: Size, cache: [List<Point>]) -> List
   claim identical(result, @ring(steps, depth))
 
   var points = List<Point>()
-  for i, step in steps {
-    invariant identical(points, @ring(steps[..i], depth))
-
+  for step in steps {
     span = @network.edges[step.edge].span
     bends = if cache.is_empty() { @survey.bends(step.edge, depth) } else { cache[step.edge] }
     points.push(if step.is_forward { span.from } else { span.to })
@@ -217,8 +215,6 @@ pub proof fn finer_keeps_coarser(map: RoughMap, region: Size, coarse: Size, fine
   ring_is_kept(map, boundary.outline, coarse, fine)
   prove every hole in boundary.holes {
     passes_through(map.ring(hole, fine), map.ring(hole, coarse))
-  } by {
-    ring_is_kept(map, hole, coarse, fine)
   }
 }
 

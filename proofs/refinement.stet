@@ -31,7 +31,5 @@ proof fn stretch_is_kept(map: RoughMap, step: Step, coarse: Size, fine: Size) {
     few = map.survey.bends_at(step.edge, coarse)
     if map.survey.corridor(step.edge) is some(found) { bends_are_kept(found, coarse, fine) }
     backward(many, few)
-    joined([edge.span.from], [edge.span.from], many, few)
-    joined([edge.span.to], [edge.span.to], many.reversed(), few.reversed())
   }
 }

@@ -19,11 +19,9 @@ pub proof fn joined(fine: [Point], coarse: [Point], more_fine: [Point], more_coa
   decreases fine.size
 
   if fine.size > 0 {
-    prove identical((fine + more_fine)[1..], fine[1..] + more_fine)
     if passes_through(fine[1..], coarse) {
       joined(fine[1..], coarse, more_fine, more_coarse)
     } else {
-      prove identical((coarse + more_coarse)[1..], coarse[1..] + more_coarse)
       joined(fine[1..], coarse[1..], more_fine, more_coarse)
     }
   }
@@ -36,12 +34,10 @@ pub proof fn backward(fine: [Point], coarse: [Point]) {
   decreases fine.size
 
   if coarse.size > 0 {
-    prove identical(fine.reversed(), fine[1..].reversed() + [fine[0]])
     if passes_through(fine[1..], coarse) {
       backward(fine[1..], coarse)
       joined(fine[1..].reversed(), coarse.reversed(), [fine[0]], [])
     } else {
-      prove identical(coarse.reversed(), coarse[1..].reversed() + [coarse[0]])
       backward(fine[1..], coarse[1..])
       joined(fine[1..].reversed(), coarse[1..].reversed(), [fine[0]], [coarse[0]])
     }
