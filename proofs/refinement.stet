@@ -26,10 +26,6 @@ proof fn stretch_is_kept(map: RoughMap, step: Step, coarse: Size, fine: Size) {
 
   claim passes_through(map.stretch(step, fine), map.stretch(step, coarse))
 
-  if map.network.edges.get(step.edge) is some(edge) {
-    many = map.survey.bends_at(step.edge, fine)
-    few = map.survey.bends_at(step.edge, coarse)
-    if map.survey.corridor(step.edge) is some(found) { bends_are_kept(found, coarse, fine) }
-    backward(many, few)
-  }
+  if map.survey.corridor(step.edge) is some(found) { bends_are_kept(found, coarse, fine) }
+  backward(map.survey.bends_at(step.edge, fine), map.survey.bends_at(step.edge, coarse))
 }
