@@ -14,3 +14,13 @@ SPEC.md is a short brief, so these were decided without the owner.
 5. A finer outline passes through all the points of a coarser one, in the same order.
 6. The same map and seed always give the same outlines.
 7. A map that can't keep these rules, such as one whose regions overlap, is refused with the reason.
+
+## Other rules
+- The default tolerance is 1e-12 of the largest coordinate. A map that's tiny beside its distance from the origin needs a smaller one.
+- Coordinates may be up to ±1e300.
+- A landmark that's exactly on a border is refused, since it's in neither region.
+- A roughness that depends on which of two kinds is given first is refused.
+- An edge whose roughness is 0 gets no extra points. Nor does an edge or a piece that's within a few bits of something else, or too short for floats to bend.
+- An edge's bends, at any depth, stay within the rectangle around it grown by half its length times its roughness. Borders with the outside wander too, so they may leave the map's frame unless their roughness is 0.
+- An edge's bends depend only on the seed, its roughness, and what's within reach of it. Reordering regions or editing a distant part of the map doesn't change them, unless that changes which corners are joined.
+- A ring may touch itself at a corner, or reach a hole by a slit. A slit is a border with the same region on both sides.
