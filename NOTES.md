@@ -4,7 +4,7 @@
 SPEC.md is a short brief, so these were decided without the owner.
 - **What is a "kind of border"?** Each region has a kind, of the caller's own type, and a border's kind is the pair of kinds on its two sides. The outside of the map counts as a side. One border can't be singled out, except by giving its regions kinds of their own.
 - **Do corners that aren't junctions move?** No. Every corner that the caller gives stays put, and each straight edge wanders by itself.
-- **What if neighbors' corners differ by a rounding error?** "Sealed together" wins over "junctions never move": the corners are joined, at the one that was given first.
+- **What if neighbors' corners differ by a rounding error?** "Sealed together" wins over "junctions never move": the corners are joined, at the one that was given first. A corner that's within the tolerance of two that stay put goes with whichever corner is nearest to it.
 
 ## Rules that must always hold
 1. Two neighbors get exactly the same points along their common border, so there's never a gap or an overlap between them.

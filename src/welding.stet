@@ -5,9 +5,9 @@ import ./bounds { Bounds }
 import ./bounds_tree { BoundsTree }
 import ./plane { Point, Segment, direction, distance, precedes }
 
-// Returns the rings in the same order. Corners that are within the tolerance of each other become
-// the one that was given first, and an edge that passes that near to a corner gains it. No ring
-// has the same corner twice in a row, or ends with its first one.
+// Returns the rings in the same order. A corner stays put unless it's within the tolerance of an
+// earlier one that did, and then it joins one that stays. An edge that passes that near to a corner
+// gains it. No ring has the same corner twice in a row, or ends with its first one.
 pub fn weld(rings: [List<Point>], tolerance: F64) -> List<List<Point>> {
   (corners, joined) = join_corners(rings.join([]), tolerance)
   tree = BoundsTree(corners.map(Bounds.of_point))
@@ -35,21 +35,41 @@ pub fn edges_of(ring: [Point]) -> List<Segment> {
 // Returns the distinct corners, and then the corner that each point has become.
 fn join_corners(points: [Point], tolerance: F64) -> (List<Point>, List<Point>) {
   tree = BoundsTree(points.map(Bounds.of_point))
-  var corners = List<Point>(), joined = copy points, is_joined = List.filled(points.size, false)
+  var corners = List<Point>()
+  var joined = copy points
+  var choices = List.filled(points.size, Choices.zero)
   for i, point in points {
-    if is_joined[i] { continue }
+    if choices[i] is not :zero { continue }
 
     // Adding 0 turns -0 into 0, so that equal corners have the same bits.
     corner = Point { x: point.x + 0.0, y: point.y + 0.0 }
     corners.push(corner)
     for near in tree.overlapping(Bounds.of_point(corner).grown(tolerance)) {
-      if is_joined[near] or distance(corner, points[near]) > tolerance { continue }
+      if not is_within(corner, points[near], tolerance) { continue }
       joined[near] = corner
-      is_joined[near] = true
+      choices[near] = if choices[near] is :zero { :one } else { :several }
     }
   }
 
+  // A point that could become either of two corners goes with the nearest point that has settled,
+  // which is likely to be a neighbor's copy of it. Parting those would open a gap along their edge.
+  for i, point in points {
+    if choices[i] is not :several { continue }
+    leader = tree.overlapping(Bounds.of_point(point).grown(tolerance))
+      .filter(near => choices[near] is :one and is_within(joined[near], point, tolerance))
+      .min_by(near => (distance(point, points[near]), near))
+    if leader is some(near) { joined[i] = joined[near] }
+    choices[i] = :one
+  }
+
   (corners, joined)
+}
+
+// How many corners a point could still become.
+type Choices = zero | one | several
+
+fn is_within(corner: Point, point: Point, tolerance: F64) -> Bool {
+  distance(corner, point) <= tolerance
 }
 
 // Returns the candidates that lie along the edge, in order from its start.

@@ -27,3 +27,20 @@ test "an edge gains a corner that only misses it by rounding" {
   expect weld([large, small], 1e-12)[0] == [large[0], small[2], large[1], large[2]]
   expect weld([large, small], 0.0)[0] == large
 }
+
+test "two copies of a corner stay together, though only one is in range of an earlier corner" {
+  earlier = ring([(0.0, 0.0), (-9.0, 9.0), (-9.0, -9.0)])
+  north = ring([(0.99, 0.0), (20.0, 0.0), (9.0, 9.0)])
+  south = ring([(1.01, 0.0), (9.0, -9.0), (20.0, 0.0)])
+  welded = weld(each([earlier, north, south], [earlier, south, north]), 1.0)
+  expect welded[0] == earlier and welded[1][0] == south[0] and welded[2][0] == south[0]
+}
+
+test "two copies of a corner stay together, though they're halfway between two others" {
+  west = ring([(-0.8, 0.0), (-9.0, 1.0), (-9.0, -1.0)])
+  east = ring([(0.8, 0.0), (9.0, -1.0), (9.0, 1.0)])
+  first = ring([(-0.01, 0.0), (0.0, 9.0), (-2.0, 9.0)])
+  second = ring([(0.01, 0.0), (2.0, 9.0), (0.0, 9.0)])
+  welded = weld([west, east, first, second], 1.0)
+  expect welded[2][0] == west[0] and welded[3][0] == west[0]
+}

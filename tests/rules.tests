@@ -12,9 +12,9 @@ fn roughness(kind: Int, other: Int?) -> F64 {
   [1.0, 1.0, 0.3, 1.0, 0.0][(kind + (other else 0)) % 5]
 }
 
-fn wild(_kind: Int, _other: Int?) -> F64 { 1.0 }
+pub fn wild(_kind: Int, _other: Int?) -> F64 { 1.0 }
 
-fn expect_rules(regions: [Region<Int>], map: RoughMap, depth: Size) {
+pub fn expect_rules(regions: [Region<Int>], map: RoughMap, depth: Size) {
   straight = map.polygons(0)
   var coarse = copy straight
   for level in 1..=depth {
@@ -45,7 +45,7 @@ fn with_close_landmarks(take region: Region<Int>, edit rng: random.Rng) -> Regio
   region
 }
 
-fn cell_map(columns: Size, rows: Size, seed: Int) -> List<Region<Int>> {
+pub fn cell_map(columns: Size, rows: Size, seed: Int) -> List<Region<Int>> {
   var regions = List<Region<Int>>()
   for kind, cell in voronoi.cells(columns, rows, seed) {
     regions.push(Region { kind, outline: cell.outline, landmarks: [cell.site] })
@@ -54,7 +54,7 @@ fn cell_map(columns: Size, rows: Size, seed: Int) -> List<Region<Int>> {
   regions
 }
 
-fn moved(regions: [Region<Int>], to: fn(Point) -> Point) -> List<Region<Int>> {
+pub fn moved(regions: [Region<Int>], to: fn(Point) -> Point) -> List<Region<Int>> {
   regions.map(region => Region {
     ..region,
     outline: region.outline.map(to),

@@ -1,0 +1,83 @@
+// Tries the rules on whole maps whose corners miss each other by far more than a rounding error.
+
+import random
+import rugged { Point, Polygon, Region, RoughMap, roughen }
+import ./judge
+import ./rules { cell_map, expect_rules, moved, wild }
+import ./shapes { point, rectangle }
+
+// Moves each region's copy of each corner by itself, by up to `error` along each axis.
+fn shaken(regions: [Region<Int>], error: F64, seed: Int) -> List<Region<Int>> {
+  var rng = random.new(seed)
+  moved(regions, p => p + Point { x: rng.float() - 0.5, y: rng.float() - 0.5 } * (2.0 * error))
+}
+
+// No corner is made up, or moves further than the tolerance.
+fn expect_corners_kept(regions: [Region<Int>], polygons: [Polygon], tolerance: F64) {
+  given = regions.flat_map(region => region.outline)
+  for i, polygon in polygons {
+    expect polygon.outline.all(corner => given.has(corner))
+    for corner in regions[i].outline {
+      expect polygon.outline.any(p => (p - corner).length() <= tolerance)
+    }
+  }
+}
+
+// A gap between neighbors would show as a piece that only one ring has, away from the map's rim.
+fn expect_sealed(map: RoughMap, is_on_rim: fn(Point) -> Bool) {
+  for (a, b) in judge.unshared_pieces(map.polygons(0)) { expect is_on_rim(a) and is_on_rim(b) }
+}
+
+fn expect_cells_are_mended(seed: Int, tolerance: F64) {
+  regions = shaken(cell_map(6, 6, seed), tolerance / 20.0, seed)
+  map = roughen(regions, wild, seed, tolerance)
+  expect_sealed(map, p => max((p.x - 3.0).abs(), (p.y - 3.0).abs()) > 3.0 - 2.0 * tolerance)
+  expect_corners_kept(regions, map.polygons(0), tolerance)
+  expect_rules(regions, map, 2)
+}
+
+// Some of the cells' own edges are shorter than the wider tolerances.
+test "cells whose corners are well within the tolerance of each other are sealed" {
+  expect_cells_are_mended(each(0..10), each(1e-5, 0.03, 0.1))
+}
+
+// Each brick's corners are partway along its neighbors' edges, and rounding takes them off those.
+test "a slanted brick wall that was stored as 32-bit floats is sealed" {
+  seed = each(1..7)
+  east = Point { x: F64(seed).cos(), y: F64(seed).sin() }
+  north = Point { x: -east.y, y: east.x }
+  bricks = List.filled_by(16, i => {
+    (left, bottom) = (i % 4 * 6 - i / 4 % 2 * 3, i / 4 * 2)
+    outline = rectangle(max(left, 0), bottom, min(left + 6, 20), bottom + 2)
+    Region { kind: Int(i), outline, landmarks: [outline[0] + point(1, 1)] }
+  })
+
+  slanted = moved(bricks, p => east * p.x + north * p.y)
+  regions = moved(slanted, p => Point { x: F32(p.x), y: F32(p.y) })
+  map = roughen(regions, wild, seed, tolerance: 1e-4)
+  expect_sealed(map, p => (p.dot(east) - 10.0).abs() > 9.99 or (p.dot(north) - 4.0).abs() > 3.99)
+  expect_corners_kept(regions, map.polygons(0), 0.0)
+  expect_rules(regions, map, 3)
+}
+
+// Here the errors are as wide as the tolerance, and that's up to a fifth of a cell. Welding can
+// then fold a ring or carry it past a landmark, and such a map must never be drawn.
+test "a tolerance that doesn't suit a map gives one that keeps the rules, or a refusal" {
+  tolerance = each(0.1, 0.2)
+  var drawn = 0, refused = 0
+  for seed in 0..30 {
+    regions = shaken(cell_map(4, 3, seed), tolerance * 0.4, seed)
+    map = roughen(regions, wild, seed, tolerance) catch e {
+      expect e is :overlap(_, _, _) | :tangled(_, _) | :stray_landmark(_, _)
+      refused += 1
+      continue
+    }
+
+    expect not judge.has_crossing(map.polygons(0))
+    expect_corners_kept(regions, map.polygons(0), tolerance)
+    expect_rules(regions, map, 2)
+    drawn += 1
+  }
+
+  expect drawn >= 10 and refused >= 1
+}
