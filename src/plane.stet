@@ -3,8 +3,9 @@
 //
 // "Left" and "counterclockwise" are as seen with the y axis pointing up.
 
-import big { Integer, Nat }
+import big { Integer }
 import vectors { Vec2 }
+import ./exact { in_units, units, units_keep_order }
 
 pub type Point = Vec2<F64>
 pub type Side = left | on | right
@@ -35,6 +36,25 @@ pub fn Segment.nearest_to(self, point: Point) -> Point {
 
 // Says which side of the segment's whole line a point is on.
 pub fn Segment.side_of(self, point: Point) -> Side {
+  claim if estimates_are_right() { result == side_for(@turn_to(point)) }
+
+  if @estimated_side_of(point) is some(side) { return side }
+  is_plainly_on =
+    (@to.x == @from.x or point.y == @from.y) and (@to.y == @from.y or point.x == @from.x)
+  proof {
+    units_keep_order(@to.x, @from.x)
+    units_keep_order(@to.y, @from.y)
+    units_keep_order(point.x, @from.x)
+    units_keep_order(point.y, @from.y)
+    units_keep_order(point.x, @to.x)
+    units_keep_order(point.y, @to.y)
+  }
+
+  if is_plainly_on or point == @to { :on } else { @exact_side_of(point) }
+}
+
+// Returns none if rounding could have changed the answer.
+fn Segment.estimated_side_of(self, point: Point) -> Side? {
   along = @to - @from
   toward = point - @from
   leftward = along.x * toward.y
@@ -45,31 +65,42 @@ pub fn Segment.side_of(self, point: Point) -> Side {
   doubt = 4e-16 * (leftward.abs() + rightward.abs()) + 1e-300
   if leftward - rightward > doubt { return :left }
   if rightward - leftward > doubt { return :right }
-
-  is_plainly_on = (along.x == 0.0 or toward.y == 0.0) and (along.y == 0.0 or toward.x == 0.0)
-  if is_plainly_on or point == @to { :on } else { @exact_side_of(point) }
+  none
 }
 
 fn Segment.exact_side_of(self, point: Point) -> Side {
+  claim result == side_for(@turn_to(point))
+
   leftward = exact_difference(@to.x, @from.x).mul(exact_difference(point.y, @from.y))
   rightward = exact_difference(@to.y, @from.y).mul(exact_difference(point.x, @from.x))
   order = leftward.compare(rightward)
   if order > 0 { :left } else if order < 0 { :right } else { :on }
 }
 
-fn exact_difference(a: F64, b: F64) -> Integer { in_smallest_units(a).sub(in_smallest_units(b)) }
+fn exact_difference(a: F64, b: F64) -> Integer { in_units(a).sub(in_units(b)) }
 
-// Every finite float is a whole multiple of 2^-1074. This returns that multiple.
-fn in_smallest_units(number: F64) -> Integer {
-  exponent = Int((number.bits() >> 52) & 0x7ff)
-  fraction = number.bits() & 0xf_ffff_ffff_ffff
-  magnitude = if exponent == 0 {
-    Nat.from_u64(fraction)
-  } else {
-    Nat.from_u64(fraction | 0x10_0000_0000_0000).shl(exponent - 1)
+// Twice the area of the triangle from the segment to a point, exactly. It's positive on the left.
+pub spec fn Segment.turn_to(self, point: Point) -> Int {
+  opaque
+
+  (units(@to.x) - units(@from.x)) * (units(point.y) - units(@from.y))
+    - (units(@to.y) - units(@from.y)) * (units(point.x) - units(@from.x))
+}
+
+pub spec fn side_for(turn: Int) -> Side {
+  if turn > 0 { :left } else if turn < 0 { :right } else { :on }
+}
+
+// This is the one thing that the proofs about geometry assume. The prover can't follow rounding
+// over the whole range of floats, so plane.tests tries it instead.
+pub spec fn estimates_are_right() -> Bool {
+  opaque
+
+  every line: Segment {
+    every point: Point {
+      if line.estimated_side_of(point) is some(side) { side == side_for(line.turn_to(point)) }
+    }
   }
-
-  Integer.from_sign_and_magnitude(number < 0.0, magnitude)
 }
 
 // Says whether a point is on the segment, and isn't one of its ends.

@@ -1,3 +1,5 @@
+import random
+
 fn segment(x1: F64, y1: F64, x2: F64, y2: F64) -> Segment {
   Segment { from: Point { x: x1, y: y1 }, to: Point { x: x2, y: y2 } }
 }
@@ -47,4 +49,38 @@ test "the nearest point of a segment may be an end" {
   expect base.nearest_to(Point { x: 1.0, y: 3.0 }) == Point { x: 1.0, y: 0.0 }
   expect base.nearest_to(Point { x: -1.0, y: 3.0 }) == base.from
   expect base.nearest_to(Point { x: 9.0, y: 3.0 }) == base.to
+}
+
+// The proofs assume this of every float, so these tests leave out none, not even a NaN.
+fn expect_right_estimate(line: Segment, point: Point) {
+  expect [none, line.exact_side_of(point)].has(line.estimated_side_of(point))
+}
+
+test "an estimate is never wrong, for any floats" (line: Segment, point: Point) {
+  expect_right_estimate(line, point)
+}
+
+test "an estimate is never wrong at the ends of the floats' range" {
+  extremes = [0.0, 5e-324, -1e-160, 1.0, 1e155, -F64.max_value(), F64.infinity(), F64.nan()]
+  var rng = random.new(1)
+  for _ in 0..10_000 {
+    points = List.filled_by(3, _ => Point { x: extremes[rng.below(8)], y: extremes[rng.below(8)] })
+    expect_right_estimate(Segment { from: points[0], to: points[1] }, points[2])
+  }
+}
+
+test "an estimate is never wrong for a point that's only off the line by rounding" {
+  scale = F64(1).ldexp(each(-1040, -520, -480, 0, 500, 512))
+  var rng = random.new(2)
+  for _ in 0..10_000 {
+    from = Point { x: rng.float() - 1.0, y: rng.float() - 1.0 } * scale
+    to = Point { x: rng.float(), y: rng.float() } * (scale * 0.7)
+    expect_right_estimate(Segment { from, to }, to + (from - to) * (rng.float() - 0.5))
+  }
+}
+
+test "a float's units are its exact value" (whole: i32) {
+  for exponent in [-1074, -1050, -1022, 0, 992] {
+    expect in_units(F64(whole).ldexp(exponent)) == Integer.from_int(whole).shl(exponent + 1074)
+  }
 }
