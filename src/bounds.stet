@@ -30,8 +30,25 @@ pub fn Bounds.grown(self, margin: F64) -> Bounds {
   Bounds { low: @low - step, high: @high + step }
 }
 
+// A NaN is passed over, so that one bad rectangle can't hide the others from a search.
 pub fn Bounds.union(self, other: Bounds) -> Bounds {
-  Bounds { low: lowest(@low, other.low), high: highest(@high, other.high) }
+  claim result.covers(self) and result.covers(other)
+
+  Bounds {
+    low: Point { x: @low.x.min_ignoring_nan(other.low.x), y: @low.y.min_ignoring_nan(other.low.y) },
+    high: Point {
+      x: @high.x.max_ignoring_nan(other.high.x),
+      y: @high.y.max_ignoring_nan(other.high.y),
+    },
+  }
+}
+
+// Says whether each side of `inner` is within this rectangle's, or is NaN.
+pub spec fn Bounds.covers(self, inner: Bounds) -> Bool {
+  (@low.x <= inner.low.x or inner.low.x.is_nan())
+    and (@low.y <= inner.low.y or inner.low.y.is_nan())
+    and (inner.high.x <= @high.x or inner.high.x.is_nan())
+    and (inner.high.y <= @high.y or inner.high.y.is_nan())
 }
 
 pub fn Bounds.intersection(self, other: Bounds) -> Bounds {
