@@ -70,7 +70,7 @@ test "an estimate is never wrong at the ends of the floats' range" {
 }
 
 test "an estimate is never wrong for a point that's only off the line by rounding" {
-  scale = F64(1).ldexp(each(-1040, -520, -480, 0, 500, 512))
+  scale = F64(1).ldexp(each(-1040, -513, -512, -480, 0, 500, 512))
   var rng = random.new(2)
   for _ in 0..10_000 {
     from = Point { x: rng.float() - 1.0, y: rng.float() - 1.0 } * scale
