@@ -87,6 +87,12 @@ pub spec fn Segment.turn_to(self, point: Point) -> Int {
     - (units(@to.y) - units(@from.y)) * (units(point.x) - units(@from.x))
 }
 
+// Says whether a segment is on the left of this one's line, which one of its ends may touch.
+pub spec fn Segment.has_on_left(self, segment: Segment) -> Bool {
+  (start, end) = (@turn_to(segment.from), @turn_to(segment.to))
+  start >= 0 and end >= 0 and start + end > 0
+}
+
 pub spec fn side_for(turn: Int) -> Side {
   if turn > 0 { :left } else if turn < 0 { :right } else { :on }
 }

@@ -1,0 +1,63 @@
+// What it means, in a claim, for a place to be on a border. Two borders would hardly ever cross at
+// a pair of floats, so claims speak of *spots*, whose coordinates are any fractions. Segments that
+// have any point in common have such a spot in common.
+
+part proofs/convexity
+
+import ./bounds { Bounds }
+import ./exact { units, units_keep_order }
+import ./plane { Point, Segment, side_for }
+
+// This is the place (x / divisor, y / divisor), measured in units.
+pub spec data Spot { x: Int, y: Int, divisor: Int } where divisor > 0
+
+// The way from a spot to a point, multiplied by the spot's divisor to make it whole.
+pub spec data Offset { x: Int, y: Int }
+
+pub spec fn Spot.offset_to(self, point: Point) -> Offset {
+  opaque
+
+  Offset { x: units(point.x) * @divisor - @x, y: units(point.y) * @divisor - @y }
+}
+
+pub spec fn Spot.is_at(self, point: Point) -> Bool { @offset_to(point).is_zero() }
+
+pub spec fn Spot.is_end_of(self, segment: Segment) -> Bool {
+  @is_at(segment.from) or @is_at(segment.to)
+}
+
+// A segment includes its ends.
+pub spec fn Spot.is_on(self, segment: Segment) -> Bool {
+  are_opposite(@offset_to(segment.from), @offset_to(segment.to))
+}
+
+// A rectangle that has a NaN is empty.
+pub spec fn Spot.is_in(self, area: Bounds) -> Bool {
+  (low, high) = (@offset_to(area.low), @offset_to(area.high))
+  area.has(area.low) and low.x <= 0 <= high.x and low.y <= 0 <= high.y
+}
+
+// This is positive if the spot is on the line's left, and negative if it's on the right.
+pub spec fn Spot.turn_from(self, line: Segment) -> Int {
+  cross(@offset_to(line.from), @offset_to(line.to))
+}
+
+// Says whether the spot is on a line's left, or is an end of `segment` that touches the line.
+pub spec fn Spot.keeps_left(self, line: Segment, segment: Segment) -> Bool {
+  @turn_from(line) > 0 or (@turn_from(line) == 0 and @is_end_of(segment))
+}
+
+spec fn Offset.is_zero(self) -> Bool { @x == 0 and @y == 0 }
+
+spec fn cross(a: Offset, b: Offset) -> Int {
+  opaque
+
+  a.x * b.y - a.y * b.x
+}
+
+// Says whether two offsets are in line, and have zero between them.
+spec fn are_opposite(a: Offset, b: Offset) -> Bool {
+  opaque
+
+  cross(a, b) == 0 and min(a.x, b.x) <= 0 <= max(a.x, b.x) and min(a.y, b.y) <= 0 <= max(a.y, b.y)
+}
