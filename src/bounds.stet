@@ -7,6 +7,8 @@ pub data Bounds { low: Point, high: Point }
 pub fn Bounds.of_point(point: Point) -> Bounds { Bounds { low: point, high: point } }
 
 pub fn Bounds.of_segment(segment: Segment) -> Bounds {
+  claim segment.has_nan() or (result.has(segment.from) and result.has(segment.to))
+
   Bounds.of_point(segment.from).union(Bounds.of_point(segment.to))
 }
 
@@ -26,8 +28,10 @@ pub fn Bounds.overlaps(self, other: Bounds) -> Bool {
 }
 
 pub fn Bounds.grown(self, margin: F64) -> Bounds {
+  claim result.covers(self)
+
   step = Point { x: margin, y: margin }
-  Bounds { low: @low - step, high: @high + step }
+  @union(Bounds { low: @low - step, high: @high + step })
 }
 
 // A NaN is passed over, so that one bad rectangle can't hide the others from a search.
@@ -52,9 +56,8 @@ pub spec fn Bounds.covers(self, inner: Bounds) -> Bool {
 }
 
 pub fn Bounds.intersection(self, other: Bounds) -> Bounds {
-  claim every point: Point {
-    if result.has(point) { @has(point) and other.has(point) }
-  }
+  claim every point: Point { result.has(point) == (@has(point) and other.has(point)) }
+  claim @covers(result) and other.covers(result)
 
   Bounds { low: highest(@low, other.low), high: lowest(@high, other.high) }
 }

@@ -8,10 +8,16 @@
 // piece of the edge drops the fence once the two rectangles no longer overlap. So the wandering
 // narrows beside a landmark or in a strait, and not along the whole edge.
 
+part proofs/pieces
+
 import splitmix
 import ./bounds { Bounds }
 import ./divider
-import ./plane { Point, Segment, direction, turned_right }
+import ./plane { Point, Segment, estimates_are_right, turned_right }
+import ./spot {
+  Spot, bounds_meet, bounds_nest, on_joined_path, on_one_piece, shares_side, stays_in_bounds,
+  stays_on_left,
+}
 import ./subsequence { joined, passes_through }
 
 // These are fractions of a piece's length. At a roughness of 1, a bend may be `max_offset` to one
@@ -33,9 +39,9 @@ pub type Roughness = F64 where 0.0 <= it <= 1.0
 pub data Fence { line: Segment, obstacle: Bounds }
 
 pub type Corridor {
-  span: Segment,
+  pub readonly span: Segment,
   roughness: Roughness,
-  bounds: Bounds,
+  pub readonly bounds: Bounds,
   fences: List<Fence>,
   // Each piece has its own random numbers, so its bend is the same however deep the drawing goes.
   key: u64,
@@ -43,6 +49,8 @@ pub type Corridor {
 
 // Returns the rectangle that an edge stays within, at every depth.
 pub fn reach(span: Segment, roughness: Roughness) -> Bounds {
+  claim span.has_nan() or (result.has(span.from) and result.has(span.to))
+
   Bounds.of_segment(span).grown(span.length() * roughness * max_reach)
 }
 
@@ -76,6 +84,59 @@ spec fn Fence.is_kept_by(self, point: Point) -> Bool {
   @line.side_of(point) is :left or not @obstacle.has(point)
 }
 
+// This is `permits` for any spot, and not only a bend. A fence may touch an end of the span.
+pub spec fn Corridor.includes(self, spot: Spot) -> Bool {
+  opaque
+
+  spot.is_in(@bounds) and every fence in @fences {
+    if spot.is_in(fence.obstacle) { spot.keeps_left(fence.line, @span) }
+  }
+}
+
+// Says whether the straight span is in the corridor, and the sides of its fences can be trusted.
+pub spec fn Corridor.is_sound(self) -> Bool {
+  estimates_are_right()
+    and @bounds.has(@span.from)
+    and @bounds.has(@span.to)
+    and every fence in @fences { fence.line.has_on_left(@span) }
+}
+
+pub spec fn Corridor.has_fence(self, fence: Fence) -> Bool {
+  any own in @fences { identical(own, fence) }
+}
+
+// The span's ends, with the bends between them.
+pub spec fn Corridor.path(self, depth: Int) -> [Point] {
+  opaque
+
+  claim result.size >= 2
+    and identical(result[0], @span.from)
+    and identical(result[result.size - 1], @span.to)
+
+  [@span.from] + bends_of(self, depth) + [@span.to]
+}
+
+// At any depth, the whole of every piece is in the corridor.
+pub proof fn path_is_included(corridor: Corridor, depth: Size, spot: Spot) {
+  require corridor.is_sound()
+
+  claim if spot.is_on_path(corridor.path(depth)) { corridor.includes(spot) }
+  decreases depth
+
+  path_splits(corridor, depth)
+  if depth > 0 and corridor.halves() is some((first, second)) {
+    prove corridor.splits_into(first, second)
+    path_is_included(first, depth - 1, spot)
+    path_is_included(second, depth - 1, spot)
+    on_joined_path(spot, first.path(depth - 1), second.path(depth - 1))
+    half_is_included(corridor, first, first.span.to, spot)
+    half_is_included(corridor, second, first.span.to, spot)
+  } else {
+    on_one_piece(spot, corridor.span)
+    span_is_included(corridor, spot)
+  }
+}
+
 // Returns the points between the span's ends, in order.
 pub fn Corridor.bends(self, depth: Size) -> List<Point> {
   claim identical(result, bends_of(self, depth))
@@ -107,6 +168,8 @@ fn Corridor.halves(self) -> (Corridor, Corridor)? {
     @permits(first.span.to) and first.is_within(self) and second.is_within(self)
   }
 
+  claim if result is some((first, second)) and @is_sound() { @splits_into(first, second) }
+
   var state = @key
   bend = try @choose_bend(edit state)
   first = Segment { from: @span.from, to: bend }
@@ -128,6 +191,9 @@ fn Corridor.half(self, span: Segment, bounds: Bounds, new_fence: Fence, key: u64
   }
 
   claim result.is_within(self) and identical(result.span, span)
+  claim identical(result.bounds, bounds) and result.has_fence(new_fence)
+  claim if @bounds.covers(bounds) { result.is_cut_from(self) }
+  claim every fence in result.fences { identical(fence, new_fence) or @has_fence(fence) }
 
   var fences = @fences.filter(fence => fence.obstacle.overlaps(bounds))
   fences.push(new_fence)
@@ -136,7 +202,7 @@ fn Corridor.half(self, span: Segment, bounds: Bounds, new_fence: Fence, key: u64
 
 // Returns none if the corridor is too narrow to hold a float near its middle.
 fn Corridor.choose_bend(self, edit state: u64) -> Point? {
-  claim if result is some(bend) { @permits(bend) }
+  claim if result is some(bend) { @permits(bend) and @is_clear(bend) }
 
   along = @span.to - @span.from
   middle = @span.from + along * (0.5 + max_slide * signed_fraction(edit state))
@@ -151,7 +217,7 @@ fn Corridor.choose_bend(self, edit state: u64) -> Point? {
 }
 
 fn Corridor.has(self, point: Point) -> Bool {
-  claim if result { @permits(point) }
+  claim if result { @permits(point) and @is_clear(point) }
 
   @bounds.has(point) and @fences.all(fence => fence.line.side_of(point) is :left)
 }
@@ -159,6 +225,14 @@ fn Corridor.has(self, point: Point) -> Bool {
 // Returns a random number from -1 to 1.
 fn signed_fraction(edit state: u64) -> F64 {
   F64(splitmix.next(edit state) >> 11) / F64(1 << 52) - 1.0
+}
+
+// Says whether a point is in the rectangle, and strictly on the near side of every fence.
+spec fn Corridor.is_clear(self, point: Point) -> Bool {
+  @bounds.has(point)
+    and if estimates_are_right() {
+      every fence in @fences { fence.line.turn_to(point) > 0 }
+    }
 }
 
 spec fn Corridor.is_within(self, outer: Corridor) -> Bool {

@@ -1,13 +1,16 @@
 // Shares out the space between two segments, by drawing a line between them. Rounded arithmetic
 // proposes the line, and an exact test decides whether it will do.
 
-import ./plane { Point, Segment, direction, distance, turned_right }
+import ./plane { Point, Segment, direction, distance, estimates_are_right, turned_right }
 
 // Returns a line that has `a` on its left and `b` on its right, and touches them only at an end
 // that they share. `b` may be a single point. Returns none if the two are so close that floats
 // can't draw such a line.
 pub fn between(a: Segment, b: Segment) -> Segment? {
   claim if result is some(line) { divides(line, a, b) }
+  claim if result is some(line) and estimates_are_right() {
+    line.has_on_left(a) and line.reversed().has_on_left(b)
+  }
 
   line = propose(a, b)
   if not (line.to.x.is_finite() and line.to.y.is_finite()) { return none }

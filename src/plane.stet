@@ -79,6 +79,9 @@ fn Segment.exact_side_of(self, point: Point) -> Side {
 
 fn exact_difference(a: F64, b: F64) -> Integer { in_units(a).sub(in_units(b)) }
 
+pub spec fn has_nan(point: Point) -> Bool { point.x.is_nan() or point.y.is_nan() }
+pub spec fn Segment.has_nan(self) -> Bool { has_nan(@from) or has_nan(@to) }
+
 // Twice the area of the triangle from the segment to a point, exactly. It's positive on the left.
 pub spec fn Segment.turn_to(self, point: Point) -> Int {
   opaque

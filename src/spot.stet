@@ -2,7 +2,7 @@
 // a pair of floats, so claims speak of *spots*, whose coordinates are any fractions. Segments that
 // have any point in common have such a spot in common.
 
-part proofs/convexity
+part proofs/convexity, proofs/paths
 
 import ./bounds { Bounds }
 import ./exact { units, units_keep_order }
@@ -29,6 +29,17 @@ pub spec fn Spot.is_end_of(self, segment: Segment) -> Bool {
 // A segment includes its ends.
 pub spec fn Spot.is_on(self, segment: Segment) -> Bool {
   are_opposite(@offset_to(segment.from), @offset_to(segment.to))
+}
+
+// A path's pieces are the segments from each of its points to the next.
+pub spec fn Spot.is_on_piece(self, path: [Point], piece: Int) -> Bool {
+  0 <= piece < path.size - 1 and @is_on(Segment { from: path[piece], to: path[piece + 1] })
+}
+
+pub spec fn Spot.is_on_path(self, path: [Point]) -> Bool {
+  opaque
+
+  any piece in 0..path.size { @is_on_piece(path, piece) }
 }
 
 // A rectangle that has a NaN is empty.

@@ -1,0 +1,64 @@
+// The steps that take a corridor's claims from one bend to all the pieces at any depth.
+
+part of corridor
+
+// This is all that the proofs need to know of `halves`.
+spec fn Corridor.splits_into(self, first: Corridor, second: Corridor) -> Bool {
+  opaque
+
+  bend = first.span.to
+  identical(first.span.from, @span.from)
+    and identical(second.span, Segment { from: bend, to: @span.to })
+    and (every fence in @fences { fence.line.turn_to(bend) > 0 })
+    and first.is_sound()
+    and first.is_cut_from(self)
+    and second.is_sound()
+    and second.is_cut_from(self)
+}
+
+spec fn Corridor.is_cut_from(self, outer: Corridor) -> Bool {
+  opaque
+
+  outer.bounds.covers(@bounds) and every fence in outer.fences {
+    if fence.obstacle.overlaps(@bounds) { @has_fence(fence) }
+  }
+}
+
+proof fn path_splits(corridor: Corridor, depth: Size) {
+  claim if depth > 0 and corridor.halves() is some((first, second)) {
+    if corridor.is_sound() {
+      identical(corridor.path(depth), first.path(depth - 1) + second.path(depth - 1)[1..])
+    }
+  } else {
+    identical(corridor.path(depth), [corridor.span.from, corridor.span.to])
+  }
+}
+
+proof fn span_is_included(corridor: Corridor, spot: Spot) {
+  claim if corridor.is_sound() and spot.is_on(corridor.span) { corridor.includes(spot) }
+
+  if corridor.is_sound() and spot.is_on(corridor.span) {
+    stays_in_bounds(spot, corridor.span, corridor.bounds)
+    prove every fence in corridor.fences { spot.keeps_left(fence.line, corridor.span) } by {
+      stays_on_left(spot, corridor.span, fence.line)
+    }
+  }
+}
+
+proof fn half_is_included(corridor: Corridor, half: Corridor, bend: Point, spot: Spot) {
+  require half.is_cut_from(corridor),
+    every fence in corridor.fences { fence.line.turn_to(bend) > 0 }
+  require if spot.is_end_of(half.span) { spot.is_end_of(corridor.span) or spot.is_at(bend) }
+
+  claim if half.includes(spot) { corridor.includes(spot) }
+
+  if half.includes(spot) {
+    bounds_nest(spot, half.bounds, corridor.bounds)
+    prove every fence in corridor.fences {
+      if spot.is_in(fence.obstacle) { spot.keeps_left(fence.line, corridor.span) }
+    } by {
+      bounds_meet(spot, fence.obstacle, half.bounds)
+      shares_side(spot, bend, fence.line)
+    }
+  }
+}
