@@ -15,8 +15,8 @@ import ./bounds { Bounds }
 import ./divider
 import ./plane { Point, Segment, estimates_are_right, turned_right }
 import ./spot {
-  Spot, bounds_meet, bounds_nest, on_joined_path, on_one_piece, shares_side, stays_in_bounds,
-  stays_on_left,
+  Spot, bounds_meet, bounds_nest, on_joined_path, on_one_piece, once_on_joined_path, sides_swap,
+  shares_side, stays_in_bounds, stays_on_left,
 }
 import ./subsequence { joined, passes_through }
 
@@ -105,6 +105,16 @@ pub spec fn Corridor.has_fence(self, fence: Fence) -> Bool {
   any own in @fences { identical(own, fence) }
 }
 
+// Says whether two corridors keep to opposite sides of one line, each for the other's sake.
+pub spec fn Corridor.is_fenced_from(self, other: Corridor) -> Bool {
+  any fence in @fences { @shares(fence, other) }
+}
+
+spec fn Corridor.shares(self, fence: Fence, other: Corridor) -> Bool {
+  identical(fence.obstacle, other.bounds)
+    and other.has_fence(Fence { line: fence.line.reversed(), obstacle: @bounds })
+}
+
 // The span's ends, with the bends between them.
 pub spec fn Corridor.path(self, depth: Int) -> [Point] {
   opaque
@@ -134,6 +144,25 @@ pub proof fn path_is_included(corridor: Corridor, depth: Size, spot: Spot) {
   } else {
     on_one_piece(spot, corridor.span)
     span_is_included(corridor, spot)
+  }
+}
+
+// At any depth, an edge never crosses or touches itself.
+pub proof fn path_is_simple(corridor: Corridor, depth: Size, spot: Spot) {
+  require corridor.is_sound()
+
+  claim spot.is_passed_at_most_once(corridor.path(depth))
+  decreases depth
+
+  path_splits(corridor, depth)
+  if depth > 0 and corridor.halves() is some((first, second)) {
+    prove corridor.splits_into(first, second)
+    path_is_simple(first, depth - 1, spot)
+    path_is_simple(second, depth - 1, spot)
+    path_is_included(first, depth - 1, spot)
+    path_is_included(second, depth - 1, spot)
+    halves_meet_at_bend(corridor, first, second, spot)
+    once_on_joined_path(spot, first.path(depth - 1), second.path(depth - 1))
   }
 }
 

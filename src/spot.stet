@@ -42,6 +42,24 @@ pub spec fn Spot.is_on_path(self, path: [Point]) -> Bool {
   any piece in 0..path.size { @is_on_piece(path, piece) }
 }
 
+pub spec fn Spot.is_end_of_path(self, path: [Point]) -> Bool {
+  path.size > 0 and (@is_at(path[0]) or @is_at(path[path.size - 1]))
+}
+
+// Says whether a path neither crosses nor touches itself here. The spot may only be on two pieces
+// if it's the bend between them.
+pub spec fn Spot.is_passed_at_most_once(self, path: [Point]) -> Bool {
+  opaque
+
+  every later in 0..path.size {
+    every earlier in 0..later {
+      if @is_on_piece(path, earlier) and @is_on_piece(path, later) {
+        later == earlier + 1 and @is_at(path[later]) and not @is_end_of_path(path)
+      }
+    }
+  }
+}
+
 // A rectangle that has a NaN is empty.
 pub spec fn Spot.is_in(self, area: Bounds) -> Bool {
   (low, high) = (@offset_to(area.low), @offset_to(area.high))

@@ -49,6 +49,15 @@ pub proof fn shares_side(spot: Spot, point: Point, line: Segment) {
   offsets_keep_turn(spot, line, point)
 }
 
+pub proof fn ends_are_on(spot: Spot, segment: Segment) {
+  claim if spot.is_end_of(segment) { spot.is_on(segment) }
+}
+
+pub proof fn sides_swap(spot: Spot, point: Point, line: Segment) {
+  claim spot.turn_from(line.reversed()) == -spot.turn_from(line)
+  claim line.reversed().turn_to(point) == -line.turn_to(point)
+}
+
 proof fn offset_is_bounded(spot: Spot, point: Point, area: Bounds) {
   claim if area.has(point) {
     spot.offset_to(area.low).x <= spot.offset_to(point).x <= spot.offset_to(area.high).x

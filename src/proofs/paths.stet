@@ -18,6 +18,32 @@ pub proof fn on_joined_path(spot: Spot, first: [Point], second: [Point]) {
   pieces_of_joined_path(spot, first, second)
 }
 
+pub proof fn once_on_joined_path(spot: Spot, first: [Point], second: [Point]) {
+  require leads_into(first, second), first.size >= 2, second.size >= 2
+  require spot.is_passed_at_most_once(first), spot.is_passed_at_most_once(second)
+  require if spot.is_on_path(first) and spot.is_on_path(second) {
+    spot.is_at(second[0]) and not spot.is_at(first[0]) and not spot.is_at(second[second.size - 1])
+  }
+
+  claim spot.is_passed_at_most_once(first + second[1..])
+
+  pieces_of_joined_path(spot, first, second)
+  ends_are_on_path(spot, first)
+  ends_are_on_path(spot, second)
+}
+
+proof fn ends_are_on_path(spot: Spot, path: [Point]) {
+  spec last = path.size - 1
+
+  require path.size >= 2
+
+  claim if spot.is_at(path[0]) { spot.is_on_piece(path, 0) }
+  claim if spot.is_at(path[last]) { spot.is_on_piece(path, last - 1) }
+
+  ends_are_on(spot, Segment { from: path[0], to: path[1] })
+  ends_are_on(spot, Segment { from: path[last - 1], to: path[last] })
+}
+
 proof fn pieces_of_joined_path(spot: Spot, first: [Point], second: [Point]) {
   require leads_into(first, second)
 

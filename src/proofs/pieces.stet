@@ -14,6 +14,7 @@ spec fn Corridor.splits_into(self, first: Corridor, second: Corridor) -> Bool {
     and first.is_cut_from(self)
     and second.is_sound()
     and second.is_cut_from(self)
+    and first.is_fenced_from(second)
 }
 
 spec fn Corridor.is_cut_from(self, outer: Corridor) -> Bool {
@@ -60,5 +61,20 @@ proof fn half_is_included(corridor: Corridor, half: Corridor, bend: Point, spot:
       bounds_meet(spot, fence.obstacle, half.bounds)
       shares_side(spot, bend, fence.line)
     }
+  }
+}
+
+proof fn halves_meet_at_bend(corridor: Corridor, first: Corridor, second: Corridor, spot: Spot) {
+  require corridor.splits_into(first, second)
+
+  claim if first.includes(spot) and second.includes(spot) {
+    spot.is_at(first.span.to) and not spot.is_end_of(corridor.span)
+  }
+
+  // The bend is on the fence between the halves, so their other ends aren't.
+  if first.fences.first_where(fence => first.shares(fence, second)) is some(fence) {
+    sides_swap(spot, first.span.to, fence.line)
+    shares_side(spot, first.span.from, fence.line)
+    shares_side(spot, second.span.to, fence.line.reversed())
   }
 }
