@@ -42,7 +42,7 @@ pub type Corridor {
   pub readonly span: Segment,
   roughness: Roughness,
   pub readonly bounds: Bounds,
-  fences: List<Fence>,
+  pub readonly fences: List<Fence>,
   // Each piece has its own random numbers, so its bend is the same however deep the drawing goes.
   key: u64,
 }
@@ -62,6 +62,9 @@ pub fn Corridor.new(
   seed: Int,
   take fences: List<Fence>,
 ) -> Corridor {
+  claim identical(result.span, span) and identical(result.bounds, reach(span, roughness))
+  claim identical(result.fences, fences)
+
   var key = u64.wrap(seed)
   for coordinate in [span.from.x, span.from.y, span.to.x, span.to.y] {
     key = splitmix.next(edit key) ^ coordinate.bits()
@@ -82,6 +85,10 @@ spec fn Fence.is_kept_by(self, point: Point) -> Bool {
   opaque
 
   @line.side_of(point) is :left or not @obstacle.has(point)
+}
+
+pub spec fn Fence.shuts_out(self, point: Point) -> Bool {
+  @obstacle.has(point) and @line.reversed().turn_to(point) > 0
 }
 
 // This is `permits` for any spot, and not only a bend. A fence may touch an end of the span.
@@ -124,6 +131,19 @@ pub spec fn Corridor.path(self, depth: Int) -> [Point] {
     and identical(result[result.size - 1], @span.to)
 
   [@span.from] + bends_of(self, depth) + [@span.to]
+}
+
+// Two corridors with a fence between them only meet where their spans share an end.
+pub proof fn fence_parts(a: Corridor, b: Corridor, spot: Spot) {
+  require a.is_fenced_from(b)
+
+  claim if a.includes(spot) and b.includes(spot) {
+    spot.is_end_of(a.span) and spot.is_end_of(b.span)
+  }
+
+  if a.fences.first_where(fence => a.shares(fence, b)) is some(fence) {
+    sides_swap(spot, a.span.to, fence.line)
+  }
 }
 
 // At any depth, the whole of every piece is in the corridor.

@@ -5,23 +5,33 @@
 
 import ./bounds { Bounds }
 import ./bounds_tree { BoundsTree }
-import ./corridor { Corridor, Fence, Roughness, bends_of, reach }
+import ./corridor {
+  Corridor, Fence, Roughness, bends_of, fence_parts, path_is_included, path_is_simple, reach,
+}
 import ./divider
-import ./plane { Point, Segment, precedes }
+import ./plane { Point, Segment, estimates_are_right, precedes }
+import ./spot { Spot, bounds_meet, on_one_piece, sides_swap, stays_in_bounds, stays_on_left }
 
 pub data RoughEdge { span: Segment, roughness: Roughness }
 
+fn RoughEdge.reach(self) -> Bounds { reach(@span, @roughness) }
+
 pub type Survey {
-  edges: List<RoughEdge>,
+  pub readonly edges: List<RoughEdge>,
   reaches: BoundsTree,
-  landmarks: List<Point>,
+  pub readonly landmarks: List<Point>,
   landmark_tree: BoundsTree,
   seed: Int,
 }
+  claim @reaches.items.size == @edges.size and @landmark_tree.items.size == @landmarks.size
+  claim every i, edge in @edges { identical(@reaches.items[i], edge.reach()) }
+  claim every i, landmark in @landmarks {
+    identical(@landmark_tree.items[i], Bounds.of_point(landmark))
+  }
 
 // The edges mustn't collide with each other or with a landmark.
 pub fn Survey.new(take edges: List<RoughEdge>, take landmarks: List<Point>, seed: Int) -> Survey {
-  reaches = BoundsTree(edges.map(edge => reach(edge.span, edge.roughness)))
+  reaches = BoundsTree(edges.map(edge => edge.reach()))
   landmark_tree = BoundsTree(landmarks.map(Bounds.of_point))
   Survey { edges, reaches, landmarks, landmark_tree, seed }
 }
@@ -41,25 +51,51 @@ pub spec fn Survey.bends_at(self, edge: Size, depth: Size) -> [Point] {
   bends_of(corridor, depth)
 }
 
+// An edge's ends, with its bends between them.
+pub spec fn Survey.path(self, edge: Size, depth: Size) -> [Point] {
+  require edge < @edges.size
+
+  [@edges[edge].span.from] + @bends_at(edge, depth) + [@edges[edge].span.to]
+}
+
 // Returns none for an edge that stays straight, since its roughness is 0 or there's no room for
 // one of its fences. If that fence is with another edge, the other one stays straight too.
 pub fn Survey.corridor(self, position: Size) -> Corridor? {
+  claim if result is some(found) {
+    @edges.get(position) is some(edge) and @is_corridor_for(edge, found)
+  }
+
   edge = @edges[position]
   if edge.roughness == 0.0 { return none }
   Corridor(edge.span, edge.roughness, @seed, try @fences_around(edge))
 }
 
 fn Survey.fences_around(self, edge: RoughEdge) -> List<Fence>? {
-  area = reach(edge.span, edge.roughness)
+  claim if result is some(fences) { @fences_off_all(edge, fences) and are_around(edge, fences) }
+
+  area = edge.reach()
   var fences = List<Fence>()
-  for i in @reaches.overlapping(area) {
+  near_edges = @reaches.overlapping(area)
+  for done, i in near_edges {
+    invariant are_around(edge, fences)
+    invariant every j, other in @edges {
+      if near_edges[..done].has(j) { fences_off_edge(edge, other, fences) }
+    }
+
     other = @edges[i]
     if other.span == edge.span { continue }
     line = try line_between(edge.span, other.span)
-    fences.push(Fence { line, obstacle: reach(other.span, other.roughness) })
+    fences.push(Fence { line, obstacle: other.reach() })
   }
 
-  for i in @landmark_tree.overlapping(area) {
+  near_landmarks = @landmark_tree.overlapping(area)
+  for done, i in near_landmarks {
+    invariant are_around(edge, fences)
+    invariant every other in @edges { fences_off_edge(edge, other, fences) }
+    invariant every j, landmark in @landmarks {
+      if near_landmarks[..done].has(j) { fences_off_landmark(edge, landmark, fences) }
+    }
+
     landmark = @landmarks[i]
     line = try divider.between(edge.span, Segment { from: landmark, to: landmark })
     fences.push(Fence { line, obstacle: Bounds.of_point(landmark) })
@@ -77,4 +113,36 @@ fn line_between(own: Segment, other: Segment) -> Segment? {
   }
 
   if is_first { divider.between(own, other) } else { (try divider.between(other, own)).reversed() }
+}
+
+spec fn Survey.is_corridor_for(self, edge: RoughEdge, found: Corridor) -> Bool {
+  identical(found.span, edge.span)
+    and identical(found.bounds, edge.reach())
+    and @fences_off_all(edge, found.fences)
+    and if estimates_are_right() and not edge.span.has_nan() { found.is_sound() }
+}
+
+// Says whether there's a fence for every other edge, and every landmark, within an edge's reach.
+spec fn Survey.fences_off_all(self, edge: RoughEdge, fences: [Fence]) -> Bool {
+  (every other in @edges { fences_off_edge(edge, other, fences) })
+    and every landmark in @landmarks { fences_off_landmark(edge, landmark, fences) }
+}
+
+spec fn fences_off_edge(edge: RoughEdge, other: RoughEdge, fences: [Fence]) -> Bool {
+  if other.span == edge.span or not other.reach().overlaps(edge.reach()) { return true }
+  line = line_between(edge.span, other.span) else return false
+  any fence in fences { identical(fence, Fence { line, obstacle: other.reach() }) }
+}
+
+// The landmark has to be strictly beyond its fence.
+spec fn fences_off_landmark(edge: RoughEdge, landmark: Point, fences: [Fence]) -> Bool {
+  if estimates_are_right() and edge.reach().has(landmark) {
+    any fence in fences { fence.shuts_out(landmark) }
+  }
+}
+
+spec fn are_around(edge: RoughEdge, fences: [Fence]) -> Bool {
+  if estimates_are_right() {
+    every fence in fences { fence.line.has_on_left(edge.span) }
+  }
 }
