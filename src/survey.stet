@@ -3,6 +3,8 @@
 // A corridor is worked out when it's asked for, since all of a map's fences together would take
 // many times the memory of the map.
 
+part proofs/apart
+
 import ./bounds { Bounds }
 import ./bounds_tree { BoundsTree }
 import ./corridor {
@@ -56,6 +58,41 @@ pub spec fn Survey.path(self, edge: Size, depth: Size) -> [Point] {
   require edge < @edges.size
 
   [@edges[edge].span.from] + @bends_at(edge, depth) + [@edges[edge].span.to]
+}
+
+pub spec fn Survey.has_edge(self, edge: Size) -> Bool {
+  edge < @edges.size and not @edges[edge].span.has_nan()
+}
+
+pub spec fn Survey.are_different(self, i: Size, j: Size) -> Bool {
+  @has_edge(i) and @has_edge(j) and @edges[i].span != @edges[j].span
+}
+
+// Two edges only meet at an end of both, or where they met when they were straight.
+pub proof fn edges_stay_apart(survey: Survey, i: Size, j: Size, depth: Size, spot: Spot) {
+  require survey.are_different(i, j), estimates_are_right()
+
+  claim if spot.is_on_path(survey.path(i, depth)) and spot.is_on_path(survey.path(j, depth)) {
+    (a, b) = (survey.edges[i].span, survey.edges[j].span)
+    (spot.is_end_of(a) and spot.is_end_of(b)) or (spot.is_on(a) and spot.is_on(b))
+  }
+
+  path_is_bounded(survey, i, depth, spot)
+  path_is_bounded(survey, j, depth, spot)
+  if survey.corridor(i) is some(own) {
+    corridor_avoids_span(survey, i, j, own, spot)
+    if survey.corridor(j) is some(other) { corridors_are_private(survey, i, j, own, other, spot) }
+  }
+
+  if survey.corridor(j) is some(other) { corridor_avoids_span(survey, j, i, other, spot) }
+}
+
+pub proof fn edge_stays_simple(survey: Survey, edge: Size, depth: Size, spot: Spot) {
+  require survey.has_edge(edge), estimates_are_right()
+
+  claim spot.is_passed_at_most_once(survey.path(edge, depth))
+
+  if survey.corridor(edge) is some(own) { path_is_simple(own, depth, spot) }
 }
 
 // Returns none for an edge that stays straight, since its roughness is 0 or there's no room for

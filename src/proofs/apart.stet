@@ -1,0 +1,73 @@
+// The steps of `edges_stay_apart`: an edge against another that bends, or one that's straight.
+
+part of survey
+
+// Either edge gets the same line, turned so that it's on the left.
+proof fn line_is_shared(a: Segment, b: Segment) {
+  require a != b, not a.has_nan(), not b.has_nan()
+
+  claim if line_between(a, b) is some(line) { identical(line_between(b, a), some(line.reversed())) }
+  claim if line_between(a, b) is some(line) and estimates_are_right() {
+    line.reversed().has_on_left(b)
+  }
+}
+
+proof fn corridors_are_private(
+  survey: Survey,
+  i: Size,
+  j: Size,
+  own: Corridor,
+  other: Corridor,
+  spot: Spot,
+) {
+  require survey.are_different(i, j)
+  require survey.is_corridor_for(survey.edges[i], own),
+    survey.is_corridor_for(survey.edges[j], other)
+
+  claim if own.includes(spot) and other.includes(spot) {
+    spot.is_end_of(own.span) and spot.is_end_of(other.span)
+  }
+
+  if own.includes(spot) and other.includes(spot) {
+    bounds_meet(spot, own.bounds, other.bounds)
+    line_is_shared(own.span, other.span)
+    fence_parts(own, other, spot)
+  }
+}
+
+proof fn corridor_avoids_span(survey: Survey, i: Size, j: Size, own: Corridor, spot: Spot) {
+  require survey.are_different(i, j),
+    survey.is_corridor_for(survey.edges[i], own),
+    estimates_are_right()
+
+  claim if own.includes(spot) and spot.is_on(survey.edges[j].span) {
+    spot.is_end_of(own.span) and spot.is_end_of(survey.edges[j].span)
+  }
+
+  other = survey.edges[j]
+  stays_in_bounds(spot, other.span, other.reach())
+  bounds_meet(spot, other.reach(), own.bounds)
+  line_is_shared(own.span, other.span)
+  if line_between(own.span, other.span) is some(line) {
+    stays_on_left(spot, other.span, line.reversed())
+    sides_swap(spot, other.span.to, line)
+  }
+}
+
+proof fn path_is_bounded(survey: Survey, edge: Size, depth: Size, spot: Spot) {
+  require survey.has_edge(edge), estimates_are_right()
+
+  claim if spot.is_on_path(survey.path(edge, depth)) {
+    if survey.corridor(edge) is some(own) {
+      own.includes(spot)
+    } else {
+      spot.is_on(survey.edges[edge].span)
+    }
+  }
+
+  if survey.corridor(edge) is some(own) {
+    path_is_included(own, depth, spot)
+  } else {
+    on_one_piece(spot, survey.edges[edge].span)
+  }
+}
