@@ -1,8 +1,10 @@
 // Turns polygons into one list of edges, in which an edge that two regions share appears once.
 
-import ./plane { Point, Segment, precedes }
+part proofs/rings
+
+import ./plane { Point, Segment, has_nan, precedes }
 import ./problem { Problem }
-import ./welding { edges_of }
+import ./welding { edges_of, is_welded, normalized, points_of }
 
 // A ring is a list of corners, in either direction. The last one is joined to the first.
 pub data Polygon { outline: List<Point>, holes: List<List<Point>> = [] }
@@ -16,23 +18,68 @@ pub data Step { edge: Size, is_forward: Bool }
 pub data Boundary { outline: List<Step>, holes: List<List<Step>> }
 
 // Each edge runs from its lower end, as `precedes` orders them.
-pub data Network { edges: List<Edge>, boundaries: List<Boundary> }
+pub data Network {
+  edges: List<Edge>,
+  boundaries: List<Boundary>,
+  // These are the polygons as they were welded.
+  shapes: ProofOnly<List<Polygon>>,
+}
 
-type Builder { edges: List<Edge> = [], positions: Map<(u64, u64, u64, u64), Size> = Map() }
+type SpanKey = (u64, u64, u64, u64)
+
+type Builder { edges: List<Edge> = [], positions: Map<SpanKey, Size> = Map() }
+  claim every i, edge in @edges {
+    @positions.get(key_of(edge.span)) == i and not precedes(edge.span.to, edge.span.from)
+  }
+  claim every key, i in @positions { i < @edges.size and key_of(@edges[i].span) == key }
 
 pub fn Network.new(polygons: [Polygon], tolerance: F64) -> Network fails Problem {
+  spec all = points_of(rings_of(polygons))
+
+  claim if succeeds {
+    result.is_traced()
+      and result.shapes.size == polygons.size
+      and every i, shape in result.shapes { shape.is_welding_of(polygons[i], all, tolerance) }
+  }
+
+  claim if succeeds and every point in all { not has_nan(point) } { are_distinct(result.edges) }
+
   rings = welding.weld(polygons.flat_map(polygon => [polygon.outline] + polygon.holes), tolerance)
+  prove every point in all { has_nan(point) or is_normal(normalized(point)) } by {
+    normalized_is_normal(point)
+  }
+
+  prove if every point in all { not has_nan(point) } {
+    every ring in rings {
+      every corner in ring { is_normal(corner) }
+    }
+  }
+
   var builder = Builder {}, boundaries = List<Boundary>(), next = 0
+  spec var welded: List<Polygon> = []
   for region, polygon in polygons {
+    invariant next == rings_of(polygons[..region]).size
+      and boundaries.size == region
+      and welded.size == region
+    invariant every i, shape in welded { shape.is_welding_of(polygons[i], all, tolerance) }
+    invariant every i, shape in welded { traces(builder.edges, boundaries[i], shape) }
+    invariant if every point in all { not has_nan(point) } { are_normal(builder.edges) }
+
+    proof rings_are_in_place(polygons, region)
+    spec before = builder.edges
     outline = builder.add_ring(rings[next], region, is_hole: false)
-    holes = rings[next + 1..next + 1 + polygon.holes.size].map(
-      hole => builder.add_ring(hole, region, is_hole: true)
-    )
+    holes = builder.add_holes(rings[next + 1..next + 1 + polygon.holes.size], region)
+    spec shape = Polygon { outline: rings[next], holes: rings[next + 1..next + 1 + holes.size] }
+    prove shape.is_welding_of(polygon, all, tolerance)
+    prove keeps_spans(builder.edges, before)
+    prove traces(builder.edges, Boundary { outline, holes }, shape)
+    spec welded = welded + [shape]
     next += 1 + holes.size
     boundaries.push(Boundary { outline, holes })
   }
 
-  Network { edges: builder.edges, boundaries }
+  proof edges_are_distinct(builder)
+  Network { edges: builder.edges, boundaries, shapes: proof_only(welded) }
 }
 
 pub fn Edge.reversed(self) -> Edge { Edge { span: @span.reversed(), left: @right, right: @left } }
@@ -46,27 +93,81 @@ pub fn Edge.region(self) -> Size {
 // Returns what's across the edge from `region`.
 pub fn Edge.neighbor(self) -> Size? { max(try @left, try @right) }
 
+fn Builder.add_holes(edit self, rings: [List<Point>], region: Size) -> List<List<Step>> {
+  claim if succeeds {
+    keeps_spans(@edges, old @edges)
+      and result.size == rings.size
+      and every i, steps in result { runs_along(@edges, steps, rings[i]) }
+  }
+
+  claim if succeeds and are_normal(old @edges) and every ring in rings {
+    every corner in ring { is_normal(corner) }
+  } {
+    are_normal(@edges)
+  }
+
+  var holes = List<List<Step>>()
+  for done, ring in rings {
+    invariant keeps_spans(@edges, old @edges) and holes.size == done
+    invariant every i, steps in holes { runs_along(@edges, steps, rings[i]) }
+    invariant if are_normal(old @edges) and every hole in rings {
+      every corner in hole { is_normal(corner) }
+    } {
+      are_normal(@edges)
+    }
+
+    holes.push(@add_ring(ring, region, is_hole: true))
+  }
+
+  holes
+}
+
 fn Builder.add_ring(edit self, ring: [Point], region: Size, is_hole: Bool) -> List<Step> {
+  claim if succeeds {
+    keeps_spans(@edges, old @edges) and runs_along(@edges, result, ring)
+  }
+
+  claim if succeeds and are_normal(old @edges) and every corner in ring { is_normal(corner) } {
+    are_normal(@edges)
+  }
+
   sides = edges_of(ring)
   if ring.all(corner => sides[0].side_of(corner) is :on) { fail Problem.flat_ring(region) }
   is_region_on_left = is_counterclockwise(sides) != is_hole
-  sides.map(side => {
+  var steps = List<Step>()
+  for done, side in sides {
+    invariant keeps_spans(@edges, old @edges) and steps.size == done
+    invariant every i, taken in steps { identical(taken.side(@edges), some(sides[i])) }
+    invariant if are_normal(old @edges) and every corner in ring { is_normal(corner) } {
+      are_normal(@edges)
+    }
+
     step = @step_along(side)
     edit edge = @edges[step.edge]
     edit owner = if step.is_forward == is_region_on_left { edge.left } else { edge.right }
     if owner is some(other) { fail problem.overlap(region, other, side.from) }
     owner = region
-    step
-  })
+    steps.push(step)
+  }
+
+  steps
 }
 
 fn Builder.step_along(edit self, side: Segment) -> Step {
+  claim keeps_spans(@edges, old @edges) and identical(result.side(@edges), some(side))
+  claim if are_normal(old @edges) and is_normal(side.from) and is_normal(side.to) {
+    are_normal(@edges)
+  }
+
   is_forward = precedes(side.from, side.to)
   span = if is_forward { side } else { side.reversed() }
-  key = (span.from.x.bits(), span.from.y.bits(), span.to.x.bits(), span.to.y.bits())
-  edge = @positions.get_or_insert(key, @edges.size)
+  edge = @positions.get_or_insert(key_of(span), @edges.size)
   if edge == @edges.size { @edges.push(Edge { span }) }
   Step { edge, is_forward }
+}
+
+fn key_of(span: Segment) -> SpanKey {
+  (span.from.x.bits(), span.from.y.bits(), span.to.x.bits(), span.to.y.bits())
 }
 
 // The bottom edge at a ring's lowest corner has the ring's inside above it. Unlike the turn at
@@ -84,4 +185,50 @@ fn is_counterclockwise(sides: [Segment]) -> Bool {
   }
 
   is_leaving
+}
+
+// The step's edge, in the direction that the step takes.
+pub spec fn Step.side(self, edges: [Edge]) -> Segment? {
+  edge = edges.get(@edge) else return none
+  if @is_forward { edge.span } else { edge.span.reversed() }
+}
+
+// Says whether no two edges join the same two corners, in either direction.
+pub spec fn are_distinct(edges: [Edge]) -> Bool {
+  opaque
+
+  every j, edge in edges {
+    not edge.span.has_nan() and every i in 0..j {
+      edges[i].span != edge.span and edges[i].span != edge.span.reversed()
+    }
+  }
+}
+
+// Says whether the steps go from each corner of a ring to the next, and back to the first.
+pub spec fn runs_along(edges: [Edge], steps: [Step], ring: [Point]) -> Bool {
+  steps.size == ring.size and every i, step in steps {
+    identical(step.side(edges), some(Segment { from: ring[i], to: ring[(i + 1) % ring.size] }))
+  }
+}
+
+pub spec fn traces(edges: [Edge], boundary: Boundary, shape: Polygon) -> Bool {
+  runs_along(edges, boundary.outline, shape.outline)
+    and boundary.holes.size == shape.holes.size
+    and every i, hole in boundary.holes { runs_along(edges, hole, shape.holes[i]) }
+}
+
+pub spec fn Network.is_traced(self) -> Bool {
+  @boundaries.size == @shapes.size
+    and every i, shape in @shapes { traces(@edges, @boundaries[i], shape) }
+}
+
+// `all` has every corner of the map that `given` is from.
+pub spec fn Polygon.is_welding_of(self, given: Polygon, all: [Point], tolerance: F64) -> Bool {
+  is_welded(@outline, given.outline, all, tolerance)
+    and @holes.size == given.holes.size
+    and every i, hole in @holes { is_welded(hole, given.holes[i], all, tolerance) }
+}
+
+pub spec fn rings_of(polygons: [Polygon]) -> [List<Point>] {
+  polygons.flat_map(polygon => [polygon.outline] + polygon.holes)
 }

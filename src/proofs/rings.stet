@@ -1,0 +1,39 @@
+// What the proofs of `Network.new` keep track of, as it adds one ring after another.
+
+part of network
+
+spec fn keeps_spans(edges: [Edge], before: [Edge]) -> Bool {
+  before.size <= edges.size and every i, edge in before { identical(edges[i].span, edge.span) }
+}
+
+// Two normal points are equal exactly when their bits are.
+spec fn is_normal(point: Point) -> Bool {
+  opaque
+
+  not has_nan(point) and identical(point, normalized(point))
+}
+
+spec fn are_normal(edges: [Edge]) -> Bool {
+  every edge in edges { is_normal(edge.span.from) and is_normal(edge.span.to) }
+}
+
+proof fn normalized_is_normal(point: Point) { claim has_nan(point) or is_normal(normalized(point)) }
+
+proof fn equal_is_identical(a: Point, b: Point) {
+  about is_normal(a), is_normal(b)
+  claim if is_normal(a) and is_normal(b) and a == b { identical(a, b) }
+}
+
+proof fn edges_are_distinct(builder: Builder) {
+  claim if are_normal(builder.edges) { are_distinct(builder.edges) }
+}
+
+proof fn rings_are_in_place(polygons: [Polygon], i: Int) {
+  require 0 <= i < polygons.size
+
+  claim identical(
+    rings_of(polygons[..i + 1]),
+    rings_of(polygons[..i]) + [polygons[i].outline] + polygons[i].holes,
+  )
+  claim identical(rings_of(polygons), rings_of(polygons[..i + 1]) + rings_of(polygons[i + 1..]))
+}
