@@ -11,6 +11,8 @@ import ./plane { Point, Segment }
 const short_looks = [1e-5, 1e-4, 1e-3, 1e-2, 1e-1]
 
 pub type Locator { pub readonly edges: [Edge], tree: BoundsTree, width: F64 }
+  claim @tree.items.size == @edges.size
+  claim every i, edge in @edges { identical(@tree.items[i], Bounds.of_segment(edge.span)) }
 
 pub fn Locator.new(edges: [Edge]) -> Locator {
   var west = F64.infinity(), east = -F64.infinity()

@@ -198,9 +198,7 @@ pub spec fn are_distinct(edges: [Edge]) -> Bool {
   opaque
 
   every j, edge in edges {
-    not edge.span.has_nan() and every i in 0..j {
-      edges[i].span != edge.span and edges[i].span != edge.span.reversed()
-    }
+    not edge.span.has_nan() and every i in 0..j { edges[i].span.differs_from(edge.span) }
   }
 }
 

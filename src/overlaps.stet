@@ -4,11 +4,16 @@
 
 import ./bounds { Bounds }
 import ./locator { Locator }
-import ./network { Edge }
-import ./plane { precedes }
+import ./network { Edge, are_distinct }
+import ./plane { Segment, estimates_are_right, precedes }
 import ./problem { Problem, overlap }
+import ./spot { Spot, bounds_meet, stays_in_bounds }
 
 pub fn refuse_overlaps(locator: Locator) fails Problem {
+  claim if succeeds and estimates_are_right() and are_distinct(locator.edges) {
+    only_meet_at_ends(locator.edges)
+  }
+
   refuse_collisions(locator)
 
   var spokes = locator.edges.flat_map(edge => [edge, edge.reversed()])
@@ -20,8 +25,34 @@ pub fn refuse_overlaps(locator: Locator) fails Problem {
 }
 
 fn refuse_collisions(locator: Locator) {
+  spec edges = locator.edges
+  spec is_exact = estimates_are_right() and are_distinct(edges)
+
+  claim if succeeds and is_exact { only_meet_at_ends(edges) }
+
   for i, edge in locator.edges {
-    for j in locator.edges_near(Bounds.of_segment(edge.span)) {
+    invariant if is_exact {
+      every a in 0..i {
+        every b in a + 1..edges.size { are_apart(edges[a].span, edges[b].span) }
+      }
+    }
+
+    prove every b in i + 1..edges.size {
+      if is_exact {
+        are_near(edge.span, edges[b].span) or are_apart(edge.span, edges[b].span)
+      }
+    } by {
+      far_is_apart(edge.span, edges[b].span)
+    }
+
+    near = locator.edges_near(Bounds.of_segment(edge.span))
+    for done, j in near {
+      invariant if is_exact {
+        every b in near[..done] {
+          if i < b < edges.size { are_apart(edge.span, edges[b].span) }
+        }
+      }
+
       other = locator.edges[j]
       if j <= i or not edge.span.collides_with(other.span) { continue }
       shorter = if edge.span.length() <= other.span.length() { edge.span } else { other.span }
@@ -57,4 +88,30 @@ fn refuse_wrong_surroundings(last_spoke: Edge, locator: Locator) {
   if found == last_spoke.left { return }
   region = last_spoke.left else last_spoke.region()
   fail overlap(region, found else region, corner)
+}
+
+pub spec fn only_meet_at_ends(edges: [Edge]) -> Bool {
+  opaque
+
+  every j, edge in edges {
+    every i in 0..j { are_apart(edges[i].span, edge.span) }
+  }
+}
+
+spec fn are_apart(a: Segment, b: Segment) -> Bool {
+  every spot: Spot { not spot.is_collision_of(a, b) }
+}
+
+spec fn are_near(a: Segment, b: Segment) -> Bool {
+  Bounds.of_segment(b).overlaps(Bounds.of_segment(a))
+}
+
+proof fn far_is_apart(a: Segment, b: Segment) {
+  claim every spot: Spot {
+    if a.differs_from(b) and spot.is_collision_of(a, b) { are_near(a, b) }
+  } by {
+    stays_in_bounds(spot, a, Bounds.of_segment(a))
+    stays_in_bounds(spot, b, Bounds.of_segment(b))
+    bounds_meet(spot, Bounds.of_segment(b), Bounds.of_segment(a))
+  }
 }

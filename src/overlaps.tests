@@ -45,28 +45,28 @@ test "an island may be in a lake, and a ring may reach its hole by a slit" {
 }
 
 type Coordinate = Int where 0 <= it <= 4
-data Spot { x: Coordinate, y: Coordinate }
-data Triangle { a: Spot, b: Spot, c: Spot }
+data Peg { x: Coordinate, y: Coordinate }
+data Triangle { a: Peg, b: Peg, c: Peg }
 
-fn area(a: Spot, b: Spot, c: Spot) -> Int { (b.x - a.x) * (c.y - a.y) - (b.y - a.y) * (c.x - a.x) }
+fn area(a: Peg, b: Peg, c: Peg) -> Int { (b.x - a.x) * (c.y - a.y) - (b.y - a.y) * (c.x - a.x) }
 
 // Two triangles share no ground exactly when a side of one has all of the other beyond it.
 fn Triangle.shuts_out(self, other: Triangle) -> Bool {
   [(@a, @b), (@b, @c), (@c, @a)].any(((from, to)) => {
-    [other.a, other.b, other.c].all(spot => area(from, to, spot) * area(@a, @b, @c) <= 0)
+    [other.a, other.b, other.c].all(peg => area(from, to, peg) * area(@a, @b, @c) <= 0)
   })
 }
 
 fn Triangle.polygon(self) -> Polygon {
-  Polygon { outline: [@a, @b, @c].map(spot => Point { x: F64(spot.x), y: F64(spot.y) }) }
+  Polygon { outline: [@a, @b, @c].map(peg => Point { x: F64(peg.x), y: F64(peg.y) }) }
 }
 
-fn random_spot(edit rng: random.Rng) -> Spot { Spot { x: rng.below(5), y: rng.below(5) } }
+fn random_peg(edit rng: random.Rng) -> Peg { Peg { x: rng.below(5), y: rng.below(5) } }
 
 test "triangles on a small grid are refused exactly when two of them share ground" (seed: Int) {
   var rng = random.new(seed), accepted = List<Triangle>()
   for _ in 0..40 {
-    new = Triangle { a: random_spot(edit rng), b: random_spot(edit rng), c: random_spot(edit rng) }
+    new = Triangle { a: random_peg(edit rng), b: random_peg(edit rng), c: random_peg(edit rng) }
     if area(new.a, new.b, new.c) == 0 { continue }
     polygons = (accepted + [new]).map(triangle => triangle.polygon())
     if accepted.all(other => other.shuts_out(new) or new.shuts_out(other)) {

@@ -6,6 +6,7 @@
 import big { Integer }
 import vectors { Vec2 }
 import ./exact { in_units, units, units_keep_order }
+import ./spot { Spot, collision_is_noticed }
 
 pub type Point = Vec2<F64>
 pub type Side = left | on | right
@@ -82,6 +83,11 @@ fn exact_difference(a: F64, b: F64) -> Integer { in_units(a).sub(in_units(b)) }
 pub spec fn has_nan(point: Point) -> Bool { point.x.is_nan() or point.y.is_nan() }
 pub spec fn Segment.has_nan(self) -> Bool { has_nan(@from) or has_nan(@to) }
 
+// Says whether two segments have no NaN, and don't join the same two points.
+pub spec fn Segment.differs_from(self, other: Segment) -> Bool {
+  not @has_nan() and not other.has_nan() and self != other and self != other.reversed()
+}
+
 // Twice the area of the triangle from the segment to a point, exactly. It's positive on the left.
 pub spec fn Segment.turn_to(self, point: Point) -> Int {
   opaque
@@ -120,6 +126,14 @@ pub fn Segment.passes_through(self, point: Point) -> Bool {
 
 // Says whether two different segments have a point in common, other than an end of both.
 pub fn Segment.collides_with(self, other: Segment) -> Bool {
+  claim every spot: Spot {
+    if estimates_are_right() and @differs_from(other) and spot.is_collision_of(self, other) {
+      result
+    }
+  } by {
+    collision_is_noticed(spot, self, other)
+  }
+
   (@straddles(other) and other.straddles(self))
     or @passes_through(other.from)
     or @passes_through(other.to)

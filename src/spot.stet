@@ -2,11 +2,11 @@
 // a pair of floats, so claims speak of *spots*, whose coordinates are any fractions. Segments that
 // have any point in common have such a spot in common.
 
-part proofs/convexity, proofs/paths
+part proofs/collisions, proofs/convexity, proofs/paths
 
 import ./bounds { Bounds }
 import ./exact { units, units_keep_order }
-import ./plane { Point, Segment, side_for }
+import ./plane { Point, Segment, has_nan, precedes, side_for }
 
 // This is the place (x / divisor, y / divisor), measured in units.
 pub spec data Spot { x: Int, y: Int, divisor: Int } where divisor > 0
@@ -29,6 +29,11 @@ pub spec fn Spot.is_end_of(self, segment: Segment) -> Bool {
 // A segment includes its ends.
 pub spec fn Spot.is_on(self, segment: Segment) -> Bool {
   are_opposite(@offset_to(segment.from), @offset_to(segment.to))
+}
+
+// Two segments may only meet at an end of both.
+pub spec fn Spot.is_collision_of(self, a: Segment, b: Segment) -> Bool {
+  @is_on(a) and @is_on(b) and not (@is_end_of(a) and @is_end_of(b))
 }
 
 // A path's pieces are the segments from each of its points to the next.
