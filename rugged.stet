@@ -10,16 +10,30 @@ part proofs/refinement
 
 import ./src/corridor { Roughness, bends_are_kept }
 import ./src/locator { Locator }
-import ./src/network { Boundary, Edge, Network, Step }
-import ./src/overlaps { refuse_overlaps }
-import ./src/plane
+import ./src/network { Boundary, Edge, Network, Step, are_distinct }
+import ./src/overlaps { only_meet_at_ends, refuse_overlaps }
+import ./src/plane { estimates_are_right, has_nan }
 import ./src/problem { max_coordinate }
+import ./src/spot as spots
 import ./src/subsequence { backward, joined, passes_through }
-import ./src/survey { RoughEdge, Survey }
+import ./src/survey { RoughEdge, Survey, edge_stays_simple, edges_stay_apart }
+import ./src/bounds
+
+pub type Offset = spots.Offset
+
+pub type Bounds = bounds.Bounds
+
+pub type Side = plane.Side
+
+pub type Segment = plane.Segment
 
 pub type Point = plane.Point
 pub type Polygon = network.Polygon
 pub type Problem = problem.Problem
+
+// Any place on the map, for claims. Its coordinates are exact fractions, so it can be between
+// floats.
+pub type Spot = spots.Spot
 
 // This part of the largest coordinate is the default tolerance. It's a few thousand rounding
 // errors.
@@ -34,6 +48,8 @@ pub data Region<Kind> {
   landmarks: List<Point> = [],
 }
 
+fn Region.polygon(self) -> Polygon { Polygon { outline: @outline, holes: @holes } }
+
 // One edge of the map, from corner to corner. `neighbor` is none where there's no region across
 // it, and otherwise doesn't come before `region`.
 pub data Border { region: Size, neighbor: Size?, points: List<Point> }
@@ -41,6 +57,10 @@ pub data Border { region: Size, neighbor: Size?, points: List<Point> }
 // A map whose borders can be drawn at any depth. At depth 0 they're straight, and each further
 // depth bends every piece in two, unless its roughness is 0 or it has no room left for a float.
 pub type RoughMap { network: Network, survey: Survey }
+  claim @network.is_traced() and are_distinct(@network.edges)
+  claim if estimates_are_right() { only_meet_at_ends(@network.edges) }
+  claim @survey.edges.size == @network.edges.size
+  claim every i, edge in @network.edges { identical(@survey.edges[i].span, edge.span) }
 
 // `roughness` says how rough a border is, from 0 for straight to 1 for wild. It's given the kinds
 // on the two sides, and the second is none where there's no region. Two kinds must get the same
@@ -58,8 +78,8 @@ pub fn roughen<Kind: Copy>(
   slack = tolerance else (largest * relative_tolerance)
   if not (slack >= 0.0 and slack.is_finite()) { fail :bad_tolerance }
 
-  network =
-    Network(regions.map(region => Polygon { outline: region.outline, holes: region.holes }), slack)
+  network = Network(regions.map(region => region.polygon()), slack)
+  prove are_distinct(network.edges)
   locator = Locator(network.edges)
   refuse_overlaps(locator)
   for position, region in regions {
@@ -144,9 +164,18 @@ fn RoughMap.walk(self, steps: [Step], depth: Size, cache: [List<Point>]) -> List
 }
 
 fn largest_coordinate<Kind>(regions: [Region<Kind>]) -> F64 fails Problem {
+  claim if succeeds {
+    every region in regions { not region.polygon().has_nan() }
+  }
+
   var largest = 0.0
   for position, region in regions {
-    for point in region.outline + region.holes.join([]) + region.landmarks {
+    invariant every earlier in regions[..position] { not earlier.polygon().has_nan() }
+
+    points = region.outline + region.holes.flat_map(hole => hole) + region.landmarks
+    for done, point in points {
+      invariant every earlier in points[..done] { not has_nan(earlier) }
+
       is_in_range = point.x.abs() <= max_coordinate and point.y.abs() <= max_coordinate
       if not is_in_range { fail :bad_coordinate(position) }
       largest = max(largest, max(point.x.abs(), point.y.abs()))
@@ -197,6 +226,28 @@ spec fn RoughMap.is_drawn(self, polygon: Polygon, boundary: Boundary, depth: Siz
 
 spec fn RoughMap.is_cache(self, cache: [List<Point>], depth: Size) -> Bool {
   every edge, bends in cache { identical(bends, @survey.bends_at(edge, depth)) }
+}
+
+// At any depth, two borders only meet at an end of both, and no border meets itself.
+// - This assumes that the quick estimate of which side of a line a point is on is never wrong.
+pub proof fn borders_never_cross(map: RoughMap, depth: Size, one: Size, other: Size, spot: Spot) {
+  require estimates_are_right()
+
+  claim if map.borders(depth) returns borders and one < borders.size {
+    spot.is_passed_at_most_once(borders[one].points)
+  }
+
+  claim if map.borders(depth) returns borders and other < one < borders.size {
+    (a, b) = (borders[one].points, borders[other].points)
+    if spot.is_on_path(a) and spot.is_on_path(b) {
+      spot.is_end_of_path(a) and spot.is_end_of_path(b)
+    }
+  }
+
+  if one < map.network.edges.size {
+    edge_stays_simple(map.survey, one, depth, spot)
+    if other < one { edges_stay_apart(map.survey, other, one, depth, spot) }
+  }
 }
 
 // A finer polygon passes through all the points of a coarser one, in the same order.

@@ -15,6 +15,8 @@ pub type Locator { pub readonly edges: [Edge], tree: BoundsTree, width: F64 }
   claim every i, edge in @edges { identical(@tree.items[i], Bounds.of_segment(edge.span)) }
 
 pub fn Locator.new(edges: [Edge]) -> Locator {
+  claim identical(result.edges, edges)
+
   var west = F64.infinity(), east = -F64.infinity()
   for edge in edges {
     (west, east) = (min(west, edge.span.from.x), max(east, edge.span.to.x))

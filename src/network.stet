@@ -42,7 +42,9 @@ pub fn Network.new(polygons: [Polygon], tolerance: F64) -> Network fails Problem
       and every i, shape in result.shapes { shape.is_welding_of(polygons[i], all, tolerance) }
   }
 
-  claim if succeeds and every point in all { not has_nan(point) } { are_distinct(result.edges) }
+  claim if succeeds and every polygon in polygons { not polygon.has_nan() } {
+    are_distinct(result.edges)
+  }
 
   rings = welding.weld(polygons.flat_map(polygon => [polygon.outline] + polygon.holes), tolerance)
   prove every point in all { has_nan(point) or is_normal(normalized(point)) } by {
@@ -78,6 +80,7 @@ pub fn Network.new(polygons: [Polygon], tolerance: F64) -> Network fails Problem
     boundaries.push(Boundary { outline, holes })
   }
 
+  proof no_nan_in_rings(polygons)
   proof edges_are_distinct(builder)
   Network { edges: builder.edges, boundaries, shapes: proof_only(welded) }
 }
@@ -216,6 +219,8 @@ pub spec fn traces(edges: [Edge], boundary: Boundary, shape: Polygon) -> Bool {
 }
 
 pub spec fn Network.is_traced(self) -> Bool {
+  opaque
+
   @boundaries.size == @shapes.size
     and every i, shape in @shapes { traces(@edges, @boundaries[i], shape) }
 }
@@ -225,6 +230,12 @@ pub spec fn Polygon.is_welding_of(self, given: Polygon, all: [Point], tolerance:
   is_welded(@outline, given.outline, all, tolerance)
     and @holes.size == given.holes.size
     and every i, hole in @holes { is_welded(hole, given.holes[i], all, tolerance) }
+}
+
+pub spec fn Polygon.has_nan(self) -> Bool {
+  (any point in @outline { has_nan(point) }) or any hole in @holes {
+    any point in hole { has_nan(point) }
+  }
 }
 
 pub spec fn rings_of(polygons: [Polygon]) -> [List<Point>] {

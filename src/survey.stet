@@ -33,6 +33,8 @@ pub type Survey {
 
 // The edges mustn't collide with each other or with a landmark.
 pub fn Survey.new(take edges: List<RoughEdge>, take landmarks: List<Point>, seed: Int) -> Survey {
+  claim identical(result.edges, edges) and identical(result.landmarks, landmarks)
+
   reaches = BoundsTree(edges.map(edge => edge.reach()))
   landmark_tree = BoundsTree(landmarks.map(Bounds.of_point))
   Survey { edges, reaches, landmarks, landmark_tree, seed }

@@ -37,3 +37,9 @@ proof fn rings_are_in_place(polygons: [Polygon], i: Int) {
   )
   claim identical(rings_of(polygons), rings_of(polygons[..i + 1]) + rings_of(polygons[i + 1..]))
 }
+
+proof fn no_nan_in_rings(polygons: [Polygon]) {
+  claim if every polygon in polygons { not polygon.has_nan() } {
+    every point in points_of(rings_of(polygons)) { not has_nan(point) }
+  }
+}
