@@ -6,17 +6,18 @@
 
 pub module
 
-part proofs/refinement
+part proofs/corners, proofs/refinement
 
 import ./src/corridor { Roughness, bends_are_kept }
 import ./src/locator { Locator }
-import ./src/network { Boundary, Edge, Network, Step, are_distinct }
+import ./src/network { Boundary, Edge, Network, Step, are_distinct, rings_of }
 import ./src/overlaps { only_meet_at_ends, refuse_overlaps }
 import ./src/plane { estimates_are_right, has_nan }
 import ./src/problem { max_coordinate }
 import ./src/spot as spots
 import ./src/subsequence { backward, joined, passes_through }
 import ./src/survey { RoughEdge, Survey, edge_stays_simple, edges_stay_apart }
+import ./src/welding { points_of }
 import ./src/bounds
 
 pub type Offset = spots.Offset
@@ -74,6 +75,14 @@ pub fn roughen<Kind: Copy>(
   seed: Int = 0,
   tolerance: F64? = none,
 ) -> RoughMap fails Problem {
+  // At depth 0, each ring has the corners that it was given, in order, or others of the map's that
+  // are within the tolerance of them. `finer_keeps_coarser` carries that to every depth.
+  claim if succeeds and result.polygons(0) returns straight {
+    keeps_corners(straight, regions, tolerance else (largest_coordinate(regions) * 1e-12))
+  } by {
+    depth_zero_is_welded(result)
+  }
+
   largest = largest_coordinate(regions)
   slack = tolerance else (largest * relative_tolerance)
   if not (slack >= 0.0 and slack.is_finite()) { fail :bad_tolerance }
@@ -201,6 +210,13 @@ fn roughness_of<Kind: Copy>(
   }
 
   answer
+}
+
+spec fn keeps_corners<Kind>(polygons: [Polygon], regions: [Region<Kind>], tolerance: F64) -> Bool {
+  given = regions.map(region => Polygon { outline: region.outline, holes: region.holes })
+  polygons.size == given.size and every i, polygon in polygons {
+    polygon.is_welding_of(given[i], points_of(rings_of(given)), tolerance)
+  }
 }
 
 // What one step adds to a ring: the corner that it leaves, and then its edge's bends. Neighbors
