@@ -15,8 +15,9 @@ import ./bounds { Bounds }
 import ./divider
 import ./plane { Point, Segment, estimates_are_right, turned_right }
 import ./spot {
-  Spot, bounds_meet, bounds_nest, on_joined_path, on_one_piece, once_on_joined_path, sides_swap,
-  shares_side, stays_in_bounds, stays_on_left,
+  Spot, bounds_meet, bounds_nest, crossings_add_up, on_joined_path, on_one_piece,
+  once_on_joined_path, sides_swap, shares_side, stays_in_bounds, stays_on_left, sweeps_in_bounds,
+  sweeps_on_left,
 }
 import ./subsequence { joined, passes_through }
 
@@ -97,6 +98,15 @@ pub spec fn Corridor.includes(self, spot: Spot) -> Bool {
 
   spot.is_in(@bounds) and every fence in @fences {
     if spot.is_in(fence.obstacle) { spot.keeps_left(fence.line, @span) }
+  }
+}
+
+// Says whether a spot is outside the rectangle, or strictly beyond a fence that's there for it.
+pub spec fn Corridor.excludes(self, spot: Spot) -> Bool {
+  opaque
+
+  not spot.is_in(@bounds) or any fence in @fences {
+    spot.is_in(fence.obstacle) and spot.turn_from(fence.line) < 0
   }
 }
 
@@ -183,6 +193,28 @@ pub proof fn path_is_simple(corridor: Corridor, depth: Size, spot: Spot) {
     path_is_included(second, depth - 1, spot)
     halves_meet_at_bend(corridor, first, second, spot)
     once_on_joined_path(spot, first.path(depth - 1), second.path(depth - 1))
+  }
+}
+
+// At any depth, an edge passes a spot outside its corridor on the same side as when it was
+// straight.
+pub proof fn path_keeps_its_side(corridor: Corridor, depth: Size, spot: Spot) {
+  require corridor.is_sound(), corridor.excludes(spot)
+
+  claim spot.crossings(corridor.path(depth)) == spot.crossing(corridor.span)
+  decreases depth
+
+  path_splits(corridor, depth)
+  if depth > 0 and corridor.halves() is some((first, second)) {
+    prove corridor.splits_into(first, second)
+    half_excludes(corridor, first, spot)
+    half_excludes(corridor, second, spot)
+    path_keeps_its_side(first, depth - 1, spot)
+    path_keeps_its_side(second, depth - 1, spot)
+    crossings_add_up(spot, first.path(depth - 1), second.path(depth - 1))
+    excluded_is_not_swept(corridor, first.span.to, spot)
+  } else {
+    on_one_piece(spot, corridor.span)
   }
 }
 

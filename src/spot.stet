@@ -2,7 +2,7 @@
 // a pair of floats, so claims speak of *spots*, whose coordinates are any fractions. Segments that
 // have any point in common have such a spot in common.
 
-part proofs/collisions, proofs/convexity, proofs/paths
+part proofs/collisions, proofs/convexity, proofs/paths, proofs/triangles
 
 import ./bounds { Bounds }
 import ./exact { units, units_keep_order }
@@ -65,6 +65,20 @@ pub spec fn Spot.is_passed_at_most_once(self, path: [Point]) -> Bool {
   }
 }
 
+// How often a path goes north across the ray that runs east from the spot, less how often it goes
+// south. For a closed path, that's how many times it winds around the spot.
+pub spec fn Spot.crossings(self, path: [Point]) -> Int {
+  decreases path.size
+
+  if path.size < 2 { return 0 }
+  last = path.size - 1
+  @crossings(path[..last]) + @crossing(Segment { from: path[last - 1], to: path[last] })
+}
+
+pub spec fn Spot.crossing(self, segment: Segment) -> Int {
+  ray_crossing(@offset_to(segment.from), @offset_to(segment.to))
+}
+
 // A rectangle that has a NaN is empty.
 pub spec fn Spot.is_in(self, area: Bounds) -> Bool {
   (low, high) = (@offset_to(area.low), @offset_to(area.high))
@@ -94,4 +108,13 @@ spec fn are_opposite(a: Offset, b: Offset) -> Bool {
   opaque
 
   cross(a, b) == 0 and min(a.x, b.x) <= 0 <= max(a.x, b.x) and min(a.y, b.y) <= 0 <= max(a.y, b.y)
+}
+
+// The ray passes just north of a point that's level with the spot.
+spec fn ray_crossing(from: Offset, to: Offset) -> Int {
+  opaque
+
+  if from.y <= 0 < to.y and cross(from, to) > 0 { return 1 }
+  if to.y <= 0 < from.y and cross(from, to) < 0 { return -1 }
+  0
 }

@@ -8,11 +8,15 @@ part proofs/apart
 import ./bounds { Bounds }
 import ./bounds_tree { BoundsTree }
 import ./corridor {
-  Corridor, Fence, Roughness, bends_of, fence_parts, path_is_included, path_is_simple, reach,
+  Corridor, Fence, Roughness, bends_of, fence_parts, path_is_included, path_is_simple,
+  path_keeps_its_side, reach,
 }
 import ./divider
-import ./plane { Point, Segment, estimates_are_right, precedes }
-import ./spot { Spot, bounds_meet, on_one_piece, sides_swap, stays_in_bounds, stays_on_left }
+import ./plane { Point, Segment, estimates_are_right, has_nan, precedes }
+import ./spot {
+  Spot, bounds_meet, on_one_piece, shares_bounds, shares_side, sides_swap, stays_in_bounds,
+  stays_on_left,
+}
 
 pub data RoughEdge { span: Segment, roughness: Roughness }
 
@@ -95,6 +99,29 @@ pub proof fn edge_stays_simple(survey: Survey, edge: Size, depth: Size, spot: Sp
   claim spot.is_passed_at_most_once(survey.path(edge, depth))
 
   if survey.corridor(edge) is some(own) { path_is_simple(own, depth, spot) }
+}
+
+// An edge that misses a landmark when it's straight always does, and passes it on the same side.
+pub proof fn edge_avoids_landmark(
+  survey: Survey,
+  edge: Size,
+  landmark: Size,
+  depth: Size,
+  spot: Spot,
+) {
+  require survey.has_edge(edge), estimates_are_right(), landmark < survey.landmarks.size
+  require spot.is_at(survey.landmarks[landmark]), not has_nan(survey.landmarks[landmark])
+
+  claim spot.crossings(survey.path(edge, depth)) == spot.crossing(survey.edges[edge].span)
+  claim if spot.is_on_path(survey.path(edge, depth)) { spot.is_on(survey.edges[edge].span) }
+
+  path_is_bounded(survey, edge, depth, spot)
+  if survey.corridor(edge) is some(own) {
+    landmark_is_excluded(survey.edges[edge], own, survey.landmarks[landmark], spot)
+    path_keeps_its_side(own, depth, spot)
+  } else {
+    on_one_piece(spot, survey.edges[edge].span)
+  }
 }
 
 // Returns none for an edge that stays straight, since its roughness is 0 or there's no room for

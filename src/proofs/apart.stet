@@ -1,4 +1,4 @@
-// The steps of `edges_stay_apart`: an edge against another that bends, or one that's straight.
+// An edge's fences keep it from another edge that bends, one that's straight, and a landmark.
 
 part of survey
 
@@ -69,5 +69,19 @@ proof fn path_is_bounded(survey: Survey, edge: Size, depth: Size, spot: Spot) {
     path_is_included(own, depth, spot)
   } else {
     on_one_piece(spot, survey.edges[edge].span)
+  }
+}
+
+proof fn landmark_is_excluded(edge: RoughEdge, own: Corridor, landmark: Point, spot: Spot) {
+  require identical(own.bounds, edge.reach()), fences_off_landmark(edge, landmark, own.fences)
+  require spot.is_at(landmark), not has_nan(landmark), estimates_are_right()
+
+  claim own.excludes(spot) and not own.includes(spot)
+
+  shares_bounds(spot, landmark, own.bounds)
+  if own.fences.first_where(fence => fence.shuts_out(landmark)) is some(fence) {
+    shares_bounds(spot, landmark, fence.obstacle)
+    shares_side(spot, landmark, fence.line)
+    sides_swap(spot, landmark, fence.line)
   }
 }

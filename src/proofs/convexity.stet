@@ -49,6 +49,14 @@ pub proof fn shares_side(spot: Spot, point: Point, line: Segment) {
   offsets_keep_turn(spot, line, point)
 }
 
+pub proof fn shares_bounds(spot: Spot, point: Point, area: Bounds) {
+  claim if spot.is_at(point) and not has_nan(point) { spot.is_in(area) == area.has(point) }
+
+  offset_is_bounded(spot, point, area)
+  offsets_keep_order(spot, point, area.low)
+  offsets_keep_order(spot, area.high, point)
+}
+
 pub proof fn ends_are_on(spot: Spot, segment: Segment) {
   claim if spot.is_end_of(segment) { spot.is_on(segment) }
 }

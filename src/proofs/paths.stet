@@ -4,6 +4,7 @@ part of spot
 
 pub proof fn on_one_piece(spot: Spot, segment: Segment) {
   claim spot.is_on_path([segment.from, segment.to]) == spot.is_on(segment)
+  claim spot.crossings([segment.from, segment.to]) == spot.crossing(segment)
 
   prove spot.is_on_piece([segment.from, segment.to], 0) == spot.is_on(segment)
 }
@@ -30,6 +31,15 @@ pub proof fn once_on_joined_path(spot: Spot, first: [Point], second: [Point]) {
   pieces_of_joined_path(spot, first, second)
   ends_are_on_path(spot, first)
   ends_are_on_path(spot, second)
+}
+
+pub proof fn crossings_add_up(spot: Spot, first: [Point], second: [Point]) {
+  require leads_into(first, second)
+
+  claim spot.crossings(first + second[1..]) == spot.crossings(first) + spot.crossings(second)
+  decreases second.size
+
+  if second.size > 1 { crossings_add_up(spot, first, second[..second.size - 1]) }
 }
 
 proof fn ends_are_on_path(spot: Spot, path: [Point]) {

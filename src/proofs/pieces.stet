@@ -78,3 +78,29 @@ proof fn halves_meet_at_bend(corridor: Corridor, first: Corridor, second: Corrid
     shares_side(spot, second.span.to, fence.line.reversed())
   }
 }
+
+proof fn half_excludes(corridor: Corridor, half: Corridor, spot: Spot) {
+  require half.is_cut_from(corridor), corridor.excludes(spot)
+
+  claim half.excludes(spot)
+
+  bounds_nest(spot, half.bounds, corridor.bounds)
+  prove every fence in corridor.fences {
+    if spot.is_in(fence.obstacle) and spot.is_in(half.bounds) { half.has_fence(fence) }
+  } by {
+    bounds_meet(spot, fence.obstacle, half.bounds)
+  }
+}
+
+proof fn excluded_is_not_swept(corridor: Corridor, bend: Point, spot: Spot) {
+  require corridor.is_sound(), corridor.is_clear(bend), corridor.excludes(spot)
+
+  claim not spot.is_swept(corridor.span, bend)
+
+  sweeps_in_bounds(spot, corridor.span, bend, corridor.bounds)
+  prove every fence in corridor.fences {
+    if spot.is_swept(corridor.span, bend) { spot.turn_from(fence.line) >= 0 }
+  } by {
+    sweeps_on_left(spot, corridor.span, bend, fence.line)
+  }
+}
