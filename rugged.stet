@@ -6,17 +6,19 @@
 
 pub module
 
-part proofs/corners, proofs/refinement
+part proofs/corners, proofs/outlines, proofs/refinement
 
 import ./src/corridor { Roughness, bends_are_kept }
-import ./src/locator { Locator }
-import ./src/network { Boundary, Edge, Network, Step, are_distinct, rings_of }
+import ./src/locator { Locator, is_off_edges }
+import ./src/network { Boundary, Edge, Network, Step, are_distinct, rings_of, runs_along }
 import ./src/overlaps { only_meet_at_ends, refuse_overlaps }
 import ./src/plane { estimates_are_right, has_nan }
 import ./src/problem { max_coordinate }
-import ./src/spot as spots
+import ./src/spot as spots {
+  closed, crossings_add_up, crossings_reverse, on_joined_path, on_reversed_path,
+}
 import ./src/subsequence { backward, joined, passes_through }
-import ./src/survey { RoughEdge, Survey, edge_stays_simple, edges_stay_apart }
+import ./src/survey { RoughEdge, Survey, edge_avoids_landmark, edge_stays_simple, edges_stay_apart }
 import ./src/welding { points_of }
 import ./src/bounds
 
@@ -62,6 +64,9 @@ pub type RoughMap { network: Network, survey: Survey }
   claim if estimates_are_right() { only_meet_at_ends(@network.edges) }
   claim @survey.edges.size == @network.edges.size
   claim every i, edge in @network.edges { identical(@survey.edges[i].span, edge.span) }
+  claim every landmark in @survey.landmarks {
+    not has_nan(landmark) and if estimates_are_right() { is_off_edges(landmark, @network.edges) }
+  }
 
 // `roughness` says how rough a border is, from 0 for straight to 1 for wild. It's given the kinds
 // on the two sides, and the second is none where there's no region. Two kinds must get the same
@@ -83,6 +88,13 @@ pub fn roughen<Kind: Copy>(
     depth_zero_is_welded(result)
   }
 
+  // So `landmarks_stay_inside` covers every landmark that was given.
+  claim if succeeds {
+    every region in regions {
+      every landmark in region.landmarks { result.has_landmark(landmark) }
+    }
+  }
+
   largest = largest_coordinate(regions)
   slack = tolerance else (largest * relative_tolerance)
   if not (slack >= 0.0 and slack.is_finite()) { fail :bad_tolerance }
@@ -91,18 +103,14 @@ pub fn roughen<Kind: Copy>(
   prove are_distinct(network.edges)
   locator = Locator(network.edges)
   refuse_overlaps(locator)
-  for position, region in regions {
-    for landmark in region.landmarks {
-      if locator.region_at(landmark) != position { fail :stray_landmark(position, landmark) }
-    }
-  }
+  landmarks = checked_landmarks(regions, locator)
 
   edges = network.edges.map(edge => RoughEdge {
     span: edge.span,
     roughness: roughness_of(edge, regions, roughness),
   })
 
-  RoughMap { network, survey: Survey(edges, regions.flat_map(region => region.landmarks), seed) }
+  RoughMap { network, survey: Survey(edges, landmarks, seed) }
 }
 
 // Returns each region's polygon, in the order that the regions were given. Every ring starts at
@@ -174,12 +182,12 @@ fn RoughMap.walk(self, steps: [Step], depth: Size, cache: [List<Point>]) -> List
 
 fn largest_coordinate<Kind>(regions: [Region<Kind>]) -> F64 fails Problem {
   claim if succeeds {
-    every region in regions { not region.polygon().has_nan() }
+    every region in regions { not region.has_nan() }
   }
 
   var largest = 0.0
   for position, region in regions {
-    invariant every earlier in regions[..position] { not earlier.polygon().has_nan() }
+    invariant every earlier in regions[..position] { not earlier.has_nan() }
 
     points = region.outline + region.holes.flat_map(hole => hole) + region.landmarks
     for done, point in points {
@@ -192,6 +200,29 @@ fn largest_coordinate<Kind>(regions: [Region<Kind>]) -> F64 fails Problem {
   }
 
   largest
+}
+
+// Returns all of the regions' landmarks, if each is in its own.
+fn checked_landmarks<Kind>(regions: [Region<Kind>], locator: Locator) -> List<Point> fails Problem {
+  claim if succeeds {
+    identical(result, regions.flat_map(region => region.landmarks))
+  }
+
+  claim if succeeds { are_off_edges(result, locator.edges) }
+
+  for position, region in regions {
+    invariant every earlier in regions[..position] {
+      are_off_edges(earlier.landmarks, locator.edges)
+    }
+
+    for done, landmark in region.landmarks {
+      invariant are_off_edges(region.landmarks[..done], locator.edges)
+
+      if locator.region_at(landmark) != position { fail :stray_landmark(position, landmark) }
+    }
+  }
+
+  regions.flat_map(region => region.landmarks)
 }
 
 fn roughness_of<Kind: Copy>(
@@ -210,6 +241,16 @@ fn roughness_of<Kind: Copy>(
   }
 
   answer
+}
+
+spec fn Region.has_nan(self) -> Bool {
+  @polygon().has_nan() or any landmark in @landmarks { has_nan(landmark) }
+}
+
+spec fn are_off_edges(points: [Point], edges: [Edge]) -> Bool {
+  every point in points {
+    if estimates_are_right() and not has_nan(point) { is_off_edges(point, edges) }
+  }
 }
 
 spec fn keeps_corners<Kind>(polygons: [Polygon], regions: [Region<Kind>], tolerance: F64) -> Bool {
@@ -264,6 +305,58 @@ pub proof fn borders_never_cross(map: RoughMap, depth: Size, one: Size, other: S
     edge_stays_simple(map.survey, one, depth, spot)
     if other < one { edges_stay_apart(map.survey, other, one, depth, spot) }
   }
+}
+
+// A polygon's rings run along the borders, with no piece of their own that could cross one.
+pub proof fn polygons_follow_borders(map: RoughMap, region: Size, depth: Size, spot: Spot) {
+  require region < map.region_count()
+
+  claim if map.polygon(region, depth) returns polygon and map.borders(depth) returns borders {
+    if is_on_rim(spot, polygon) {
+      any border in borders { spot.is_on_path(border.points) }
+    }
+  }
+
+  polygon_is_walked(map, region, depth, spot)
+}
+
+// At any depth, a landmark is on no region's border, and is inside just the regions that it's
+// inside at depth 0.
+// - This assumes the same as `borders_never_cross` does.
+pub proof fn landmarks_stay_inside(map: RoughMap, landmark: Point, region: Size, depth: Size) {
+  require estimates_are_right(), map.has_landmark(landmark), region < map.region_count()
+
+  claim if map.polygon(region, depth) returns rough and map.polygon(region, 0) returns straight {
+    spot = Spot.at(landmark)
+    not is_on_rim(spot, rough) and is_inside(spot, rough) == is_inside(spot, straight)
+  }
+
+  borders_avoid_landmark(map, landmark, depth)
+  polygon_is_walked(map, region, depth, Spot.at(landmark))
+}
+
+// So what's proved of `polygon` holds of `polygons` too.
+pub proof fn polygons_agree(map: RoughMap, region: Size, depth: Size) {
+  require region < map.region_count()
+
+  claim if map.polygons(depth) returns all and map.polygon(region, depth) returns one {
+    identical(all[region], one)
+  }
+}
+
+pub spec fn RoughMap.has_landmark(self, point: Point) -> Bool {
+  any landmark in @survey.landmarks { identical(landmark, point) }
+}
+
+pub spec fn is_on_rim(spot: Spot, polygon: Polygon) -> Bool {
+  spot.is_on_path(closed(polygon.outline))
+    or any hole in polygon.holes { spot.is_on_path(closed(hole)) }
+}
+
+// Says whether the outline winds around a spot, and no hole does.
+pub spec fn is_inside(spot: Spot, polygon: Polygon) -> Bool {
+  spot.crossings(closed(polygon.outline)) != 0
+    and every hole in polygon.holes { spot.crossings(closed(hole)) == 0 }
 }
 
 // A finer polygon passes through all the points of a coarser one, in the same order.

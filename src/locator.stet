@@ -4,7 +4,8 @@
 import ./bounds { Bounds }
 import ./bounds_tree { BoundsTree }
 import ./network { Edge }
-import ./plane { Point, Segment }
+import ./plane { Point, Segment, estimates_are_right, has_nan }
+import ./spot { Spot, is_partway_along, point_is_noticed, shares_bounds, stays_in_bounds }
 
 // Short looks are tried first, since a long one may pass thousands of edges. These are fractions
 // of the map's width.
@@ -31,6 +32,21 @@ pub fn Locator.edges_near(self, area: Bounds) -> List<Size> { @tree.overlapping(
 
 // Returns none for a point that's on a border, or outside every region.
 pub fn Locator.region_at(self, point: Point) -> Size? {
+  claim if result is not none and estimates_are_right() and not has_nan(point) {
+    is_off_edges(point, @edges)
+  }
+
+  prove every edge in @edges {
+    if not edge.span.has_nan() and not has_nan(point) and Spot.at(point).is_on(edge.span) {
+      Bounds.of_segment(edge.span).has(point)
+        and (edge.span.ends_at(point) or is_partway_along(edge.span, point))
+    }
+  } by {
+    stays_in_bounds(Spot.at(point), edge.span, Bounds.of_segment(edge.span))
+    shares_bounds(Spot.at(point), point, Bounds.of_segment(edge.span))
+    point_is_noticed(Spot.at(point), edge.span, point)
+  }
+
   is_on_border = @edges_near(Bounds.of_point(point))
     .any(i => @edges[i].span.ends_at(point) or @edges[i].span.passes_through(point))
   if is_on_border { none } else { @region_west_of(point) }
@@ -75,4 +91,10 @@ fn Locator.first_northward_edge(self, point: Point, limit: F64) -> Edge? {
 fn is_east_of(a: Segment, b: Segment) -> Bool {
   if a.from == b.from { return b.side_of(a.to) is :right }
   if a.from.y >= b.from.y { b.side_of(a.from) is :right } else { a.side_of(b.from) is :left }
+}
+
+pub spec fn is_off_edges(point: Point, edges: [Edge]) -> Bool {
+  opaque
+
+  every edge in edges { edge.span.has_nan() or not Spot.at(point).is_on(edge.span) }
 }

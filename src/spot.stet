@@ -14,6 +14,14 @@ pub spec data Spot { x: Int, y: Int, divisor: Int } where divisor > 0
 // The way from a spot to a point, multiplied by the spot's divisor to make it whole.
 pub spec data Offset { x: Int, y: Int }
 
+pub spec fn Spot.at(point: Point) -> Spot {
+  opaque
+
+  claim result.is_at(point)
+
+  Spot { x: units(point.x), y: units(point.y), divisor: 1 }
+}
+
 pub spec fn Spot.offset_to(self, point: Point) -> Offset {
   opaque
 
@@ -78,6 +86,9 @@ pub spec fn Spot.crossings(self, path: [Point]) -> Int {
 pub spec fn Spot.crossing(self, segment: Segment) -> Int {
   ray_crossing(@offset_to(segment.from), @offset_to(segment.to))
 }
+
+// The path around a ring, and back to its first point.
+pub spec fn closed(ring: [Point]) -> [Point] { ring + ring[..min(ring.size, 1)] }
 
 // A rectangle that has a NaN is empty.
 pub spec fn Spot.is_in(self, area: Bounds) -> Bool {

@@ -7,7 +7,7 @@ pub proof fn point_is_noticed(spot: Spot, segment: Segment, point: Point) {
       and not has_nan(point)
       and spot.is_on(segment)
       and spot.is_at(point) {
-    segment.ends_at(point) or is_inside(segment, point)
+    segment.ends_at(point) or is_partway_along(segment, point)
   }
 
   offsets_keep_inside(spot, segment, point)
@@ -18,10 +18,10 @@ pub proof fn collision_is_noticed(spot: Spot, a: Segment, b: Segment) {
   claim if a.differs_from(b) and spot.is_on(a) and spot.is_on(b) {
     (spot.is_end_of(a) and spot.is_end_of(b))
       or (straddles(a, b) and straddles(b, a))
-      or is_inside(a, b.from)
-      or is_inside(a, b.to)
-      or is_inside(b, a.from)
-      or is_inside(b, a.to)
+      or is_partway_along(a, b.from)
+      or is_partway_along(a, b.to)
+      or is_partway_along(b, a.from)
+      or is_partway_along(b, a.to)
   }
 
   if a.differs_from(b) and spot.is_on(a) and spot.is_on(b) {
@@ -38,7 +38,7 @@ pub proof fn collision_is_noticed(spot: Spot, a: Segment, b: Segment) {
   }
 }
 
-spec fn is_inside(segment: Segment, point: Point) -> Bool {
+pub spec fn is_partway_along(segment: Segment, point: Point) -> Bool {
   not segment.ends_at(point)
     and precedes(segment.from, point) == precedes(point, segment.to)
     and segment.turn_to(point) == 0
@@ -77,7 +77,7 @@ proof fn offsets_keep_inside(spot: Spot, segment: Segment, point: Point) {
   claim if not segment.has_nan() and not has_nan(point) {
     (segment.from == point) == (from == offset)
       and (point == segment.to) == (offset == to)
-      and is_inside(segment, point) == offset.is_between(from, to)
+      and is_partway_along(segment, point) == offset.is_between(from, to)
   }
 
   offsets_keep_turn(spot, segment, point)

@@ -1,4 +1,4 @@
-// What holds of a path that's made of two others, the second starting where the first ends.
+// What holds of a path that's reversed, or made of two others that are joined end to start.
 
 part of spot
 
@@ -40,6 +40,29 @@ pub proof fn crossings_add_up(spot: Spot, first: [Point], second: [Point]) {
   decreases second.size
 
   if second.size > 1 { crossings_add_up(spot, first, second[..second.size - 1]) }
+}
+
+pub proof fn on_reversed_path(spot: Spot, path: [Point]) {
+  claim if spot.is_on_path(path.reversed()) { spot.is_on_path(path) }
+
+  prove every piece in 0..path.size {
+    if spot.is_on_piece(path.reversed(), piece) { spot.is_on_piece(path, path.size - 2 - piece) }
+  }
+}
+
+pub proof fn crossings_reverse(spot: Spot, path: [Point]) {
+  claim spot.crossings(path.reversed()) == -spot.crossings(path)
+  decreases path.size
+
+  if path.size > 1 {
+    last = Segment { from: path[path.size - 2], to: path[path.size - 1] }
+    before = path[..path.size - 1]
+    prove spot.crossing(last.reversed()) == -spot.crossing(last)
+    crossings_reverse(spot, before)
+    on_one_piece(spot, last.reversed())
+    crossings_add_up(spot, [last.to, last.from], before.reversed())
+    prove identical(path.reversed(), [last.to, last.from] + before.reversed()[1..])
+  }
 }
 
 proof fn ends_are_on_path(spot: Spot, path: [Point]) {
