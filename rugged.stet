@@ -6,7 +6,7 @@
 
 pub module
 
-part proofs/corners, proofs/outlines, proofs/refinement
+part promises, proofs/corners, proofs/outlines, proofs/refinement
 
 import ./src/corridor { Roughness, bends_are_kept }
 import ./src/locator { Locator, is_off_edges }
@@ -14,29 +14,16 @@ import ./src/network { Boundary, Edge, Network, Step, are_distinct, rings_of, ru
 import ./src/overlaps { only_meet_at_ends, refuse_overlaps }
 import ./src/plane { estimates_are_right, has_nan }
 import ./src/problem { max_coordinate }
-import ./src/spot as spots {
-  closed, crossings_add_up, crossings_reverse, on_joined_path, on_reversed_path,
+import ./src/spot {
+  Spot, closed, crossings_add_up, crossings_reverse, on_joined_path, on_reversed_path,
 }
 import ./src/subsequence { backward, joined, passes_through }
 import ./src/survey { RoughEdge, Survey, edge_avoids_landmark, edge_stays_simple, edges_stay_apart }
 import ./src/welding { points_of }
-import ./src/bounds
-
-pub type Offset = spots.Offset
-
-pub type Bounds = bounds.Bounds
-
-pub type Side = plane.Side
-
-pub type Segment = plane.Segment
 
 pub type Point = plane.Point
 pub type Polygon = network.Polygon
 pub type Problem = problem.Problem
-
-// Any place on the map, for claims. Its coordinates are exact fractions, so it can be between
-// floats.
-pub type Spot = spots.Spot
 
 // This part of the largest coordinate is the default tolerance. It's a few thousand rounding
 // errors.
@@ -283,80 +270,6 @@ spec fn RoughMap.is_drawn(self, polygon: Polygon, boundary: Boundary, depth: Siz
 
 spec fn RoughMap.is_cache(self, cache: [List<Point>], depth: Size) -> Bool {
   every edge, bends in cache { identical(bends, @survey.bends_at(edge, depth)) }
-}
-
-// At any depth, two borders only meet at an end of both, and no border meets itself.
-// - This assumes that the quick estimate of which side of a line a point is on is never wrong.
-pub proof fn borders_never_cross(map: RoughMap, depth: Size, one: Size, other: Size, spot: Spot) {
-  require estimates_are_right()
-
-  claim if map.borders(depth) returns borders and one < borders.size {
-    spot.is_passed_at_most_once(borders[one].points)
-  }
-
-  claim if map.borders(depth) returns borders and other < one < borders.size {
-    (a, b) = (borders[one].points, borders[other].points)
-    if spot.is_on_path(a) and spot.is_on_path(b) {
-      spot.is_end_of_path(a) and spot.is_end_of_path(b)
-    }
-  }
-
-  if one < map.network.edges.size {
-    edge_stays_simple(map.survey, one, depth, spot)
-    if other < one { edges_stay_apart(map.survey, other, one, depth, spot) }
-  }
-}
-
-// A polygon's rings run along the borders, with no piece of their own that could cross one.
-pub proof fn polygons_follow_borders(map: RoughMap, region: Size, depth: Size, spot: Spot) {
-  require region < map.region_count()
-
-  claim if map.polygon(region, depth) returns polygon and map.borders(depth) returns borders {
-    if is_on_rim(spot, polygon) {
-      any border in borders { spot.is_on_path(border.points) }
-    }
-  }
-
-  polygon_is_walked(map, region, depth, spot)
-}
-
-// At any depth, a landmark is on no region's border, and is inside just the regions that it's
-// inside at depth 0.
-// - This assumes the same as `borders_never_cross` does.
-pub proof fn landmarks_stay_inside(map: RoughMap, landmark: Point, region: Size, depth: Size) {
-  require estimates_are_right(), map.has_landmark(landmark), region < map.region_count()
-
-  claim if map.polygon(region, depth) returns rough and map.polygon(region, 0) returns straight {
-    spot = Spot.at(landmark)
-    not is_on_rim(spot, rough) and is_inside(spot, rough) == is_inside(spot, straight)
-  }
-
-  borders_avoid_landmark(map, landmark, depth)
-  polygon_is_walked(map, region, depth, Spot.at(landmark))
-}
-
-// So what's proved of `polygon` holds of `polygons` too.
-pub proof fn polygons_agree(map: RoughMap, region: Size, depth: Size) {
-  require region < map.region_count()
-
-  claim if map.polygons(depth) returns all and map.polygon(region, depth) returns one {
-    identical(all[region], one)
-  }
-}
-
-pub spec fn RoughMap.has_landmark(self, point: Point) -> Bool {
-  any landmark in @survey.landmarks { identical(landmark, point) }
-}
-
-pub spec fn is_on_rim(spot: Spot, polygon: Polygon) -> Bool {
-  spot.is_on_path(closed(polygon.outline))
-    or any hole in polygon.holes { spot.is_on_path(closed(hole)) }
-}
-
-// Says whether the outline winds around a spot, and no hole does.
-pub spec fn is_inside(spot: Spot, polygon: Polygon) -> Bool {
-  spot.crossings(closed(polygon.outline)) != 0
-    and every hole in polygon.holes { spot.crossings(closed(hole)) == 0 }
 }
 
 // A finer polygon passes through all the points of a coarser one, in the same order.

@@ -1,0 +1,84 @@
+// The promises that borders never cross and that landmarks stay put, for any map that `roughen`
+// returns. src/spot.stet says what their words mean.
+
+part of rugged
+
+// At any depth, two borders only meet at an end of both, and no border meets itself.
+// - This assumes that the quick estimate of which side of a line a point is on is never wrong.
+internal proof fn borders_never_cross(
+  map: RoughMap,
+  depth: Size,
+  one: Size,
+  other: Size,
+  spot: Spot,
+) {
+  require estimates_are_right()
+
+  claim if map.borders(depth) returns borders and one < borders.size {
+    spot.is_passed_at_most_once(borders[one].points)
+  }
+
+  claim if map.borders(depth) returns borders and other < one < borders.size {
+    (a, b) = (borders[one].points, borders[other].points)
+    if spot.is_on_path(a) and spot.is_on_path(b) {
+      spot.is_end_of_path(a) and spot.is_end_of_path(b)
+    }
+  }
+
+  if one < map.network.edges.size {
+    edge_stays_simple(map.survey, one, depth, spot)
+    if other < one { edges_stay_apart(map.survey, other, one, depth, spot) }
+  }
+}
+
+// A polygon's rings run along the borders, with no piece of their own that could cross one.
+internal proof fn polygons_follow_borders(map: RoughMap, region: Size, depth: Size, spot: Spot) {
+  require region < map.region_count()
+
+  claim if map.polygon(region, depth) returns polygon and map.borders(depth) returns borders {
+    if is_on_rim(spot, polygon) {
+      any border in borders { spot.is_on_path(border.points) }
+    }
+  }
+
+  polygon_is_walked(map, region, depth, spot)
+}
+
+// At any depth, a landmark is on no region's border, and is inside just the regions that it's
+// inside at depth 0.
+// - This assumes the same as `borders_never_cross` does.
+internal proof fn landmarks_stay_inside(map: RoughMap, landmark: Point, region: Size, depth: Size) {
+  require estimates_are_right(), map.has_landmark(landmark), region < map.region_count()
+
+  claim if map.polygon(region, depth) returns rough and map.polygon(region, 0) returns straight {
+    spot = Spot.at(landmark)
+    not is_on_rim(spot, rough) and is_inside(spot, rough) == is_inside(spot, straight)
+  }
+
+  borders_avoid_landmark(map, landmark, depth)
+  polygon_is_walked(map, region, depth, Spot.at(landmark))
+}
+
+// So what's proved of `polygon` holds of `polygons` too.
+internal proof fn polygons_agree(map: RoughMap, region: Size, depth: Size) {
+  require region < map.region_count()
+
+  claim if map.polygons(depth) returns all and map.polygon(region, depth) returns one {
+    identical(all[region], one)
+  }
+}
+
+spec fn RoughMap.has_landmark(self, point: Point) -> Bool {
+  any landmark in @survey.landmarks { identical(landmark, point) }
+}
+
+spec fn is_on_rim(spot: Spot, polygon: Polygon) -> Bool {
+  spot.is_on_path(closed(polygon.outline))
+    or any hole in polygon.holes { spot.is_on_path(closed(hole)) }
+}
+
+// Says whether the outline winds around a spot, and no hole does.
+spec fn is_inside(spot: Spot, polygon: Polygon) -> Bool {
+  spot.crossings(closed(polygon.outline)) != 0
+    and every hole in polygon.holes { spot.crossings(closed(hole)) == 0 }
+}
