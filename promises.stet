@@ -1,10 +1,30 @@
-// The promises that borders never cross and that landmarks stay put, for any map that `roughen`
-// returns. src/spot.stet says what their words mean.
+// The promises that neighbors are sealed, borders never cross and landmarks stay inside, for any
+// map that `roughen` returns. src/spot.stet says what their words mean.
+//
+// Those that require `estimates_are_right` assume that the quick estimate of which side of a line a
+// point is on is never wrong. That's only tested.
 
 part of rugged
 
+// If two sides of the straight polygons have more than an end in common, they're the same edge. So
+// at any depth they have exactly the same points.
+internal proof fn neighbors_share_points(map: RoughMap, a: Step, b: Step, depth: Size, spot: Spot) {
+  require estimates_are_right()
+
+  claim if a.side(map.network.edges) is some(one)
+      and b.side(map.network.edges) is some(other)
+      and spot.is_collision_of(one, other) {
+    (ours, theirs) = (map.stretch(a, depth) + [one.to], map.stretch(b, depth) + [other.to])
+    a.edge == b.edge and (identical(ours, theirs) or identical(ours, theirs.reversed()))
+  }
+
+  if a.edge < map.network.edges.size and b.edge < map.network.edges.size {
+    on_reversed_segment(spot, map.network.edges[a.edge].span)
+    on_reversed_segment(spot, map.network.edges[b.edge].span)
+  }
+}
+
 // At any depth, two borders only meet at an end of both, and no border meets itself.
-// - This assumes that the quick estimate of which side of a line a point is on is never wrong.
 internal proof fn borders_never_cross(
   map: RoughMap,
   depth: Size,
@@ -46,7 +66,7 @@ internal proof fn polygons_follow_borders(map: RoughMap, region: Size, depth: Si
 
 // At any depth, a landmark is on no region's border, and is inside just the regions that it's
 // inside at depth 0.
-// - This assumes the same as `borders_never_cross` does.
+// - That it's in its own region at depth 0 is checked by `roughen`, and that check is only tested.
 internal proof fn landmarks_stay_inside(map: RoughMap, landmark: Point, region: Size, depth: Size) {
   require estimates_are_right(), map.has_landmark(landmark), region < map.region_count()
 

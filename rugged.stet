@@ -16,6 +16,7 @@ import ./src/plane { estimates_are_right, has_nan }
 import ./src/problem { max_coordinate }
 import ./src/spot {
   Spot, closed, crossings_add_up, crossings_reverse, on_joined_path, on_reversed_path,
+  on_reversed_segment,
 }
 import ./src/subsequence { backward, joined, passes_through }
 import ./src/survey { RoughEdge, Survey, edge_avoids_landmark, edge_stays_simple, edges_stay_apart }

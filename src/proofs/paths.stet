@@ -42,6 +42,10 @@ pub proof fn crossings_add_up(spot: Spot, first: [Point], second: [Point]) {
   if second.size > 1 { crossings_add_up(spot, first, second[..second.size - 1]) }
 }
 
+pub proof fn on_reversed_segment(spot: Spot, segment: Segment) {
+  claim spot.is_on(segment.reversed()) == spot.is_on(segment)
+}
+
 pub proof fn on_reversed_path(spot: Spot, path: [Point]) {
   claim if spot.is_on_path(path.reversed()) { spot.is_on_path(path) }
 
