@@ -2,7 +2,7 @@
 // a pair of floats, so claims speak of *spots*, whose coordinates are any fractions. Segments that
 // have any point in common have such a spot in common.
 
-part proofs/collisions, proofs/convexity, proofs/paths, proofs/triangles
+part proofs/collisions, proofs/convexity, proofs/meaning, proofs/paths, proofs/triangles
 
 import ./bounds { Bounds }
 import ./exact { units, units_keep_order }
