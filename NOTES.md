@@ -5,6 +5,7 @@ SPEC.md is a short brief, so these were decided without the owner.
 - **What is a "kind of border"?** Each region has a kind, of the caller's own type, and a border's kind is the pair of kinds on its two sides. The outside of the map counts as a side. One border can't be singled out, except by giving its regions kinds of their own.
 - **Do corners that aren't junctions move?** No. Every corner that the caller gives stays put, and each straight edge wanders by itself.
 - **What if neighbors' corners differ by a rounding error?** "Sealed together" wins over "junctions never move": the corners are joined, at the one that was given first. A corner that's within the tolerance of two that stay put goes with whichever corner is nearest to it.
+- **What if several corners are in a chain, each within the tolerance of the next?** No corner moves further than the tolerance, so they aren't all joined. Otherwise a finely drawn coast could shrink to a point. The price is that a tolerance barely wider than the map's errors can leave a sliver between neighbors, or have the map refused.
 
 ## Rules that must always hold
 1. Two neighbors get exactly the same points along their common border, so there's never a gap or an overlap between them.
@@ -18,7 +19,7 @@ SPEC.md is a short brief, so these were decided without the owner.
 ## Other rules
 - The default tolerance is 1e-12 of the largest coordinate. A map that's tiny beside its distance from the origin needs a smaller one.
 - Coordinates may be up to ±1e300.
-- A landmark that's exactly on a border is refused, since it's in neither region.
+- A landmark that's exactly on a border is refused, since it's in neither region. It's judged by the borders as they are once corners have been joined.
 - A roughness that depends on which of two kinds is given first is refused.
 - An edge whose roughness is 0 gets no extra points. Nor does an edge or a piece that's within a few bits of something else, or too short for floats to bend.
 - An edge's bends, at any depth, stay within the rectangle around it grown by half its length times its roughness. Borders with the outside wander too, so they may leave the map's frame unless their roughness is 0.

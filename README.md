@@ -38,7 +38,7 @@ fn main() {
 | `map.borders(depth)` | Each edge once, as a line, with the regions on its sides. |
 
 - **Regions** can be any shape, and their rings can run either way. A region around an island needs a ring in `holes` for it.
-- **Neighbors needn't list the same corners.** A corner partway along a neighbor's edge is added to that edge. Corners that miss each other or an edge by a rounding error are taken to meet. For a rougher source, such as 32-bit floats, pass a `tolerance` in your map's units. Any wider gap is treated as outside the map.
+- **Neighbors needn't list the same corners.** A corner partway along a neighbor's edge is added to that edge. Corners that miss each other or an edge by a rounding error are taken to meet. For a rougher source, such as 32-bit floats, pass a `tolerance` in your map's units. Make it about ten times the gaps that it has to close, and much smaller than a region. No corner moves further than that. Any gap that's left is treated as outside the map.
 - **Depth** 0 is straight, and each further depth bends every piece in two. So a rough edge has 2^depth pieces, and 4 to 8 suits most pictures. Finer outlines pass through all the points of coarser ones, so you can zoom without the coast jumping.
 
 To see it draw an island, build the demo with `stet build demo/main.stet -o tmp/demo`, and run `tmp/demo > island.svg`. `tmp/demo 0` draws the plain polygons, and `tmp/demo 6 42` another island in more detail.
@@ -49,11 +49,23 @@ Each edge gets a corridor: a rectangle around it, less what's beyond a fence bet
 A map of 100,000 regions takes about a second to check, and 4 more to draw at depth 4, which is 10 million points. Edges that are all within reach of each other cost the square of their number: 2,000 long, thin stripes take 10 seconds.
 
 ## What's proved
-These hold for every call that returns.
-- Each ring is made of its edges' corners, unmoved, with each edge's bends between them. Rings that share an edge get exactly the same bends, and so does that edge's line in `borders`. Finding the edges and corners in your regions is only tested.
-- A finer polygon passes through all the points of a coarser one, in the same order.
-- Every bend, at any depth, is in its edge's corridor. That rests on a check of each new point as it's made, and on a proof that each half's corridor is inside its parent's.
+These hold at every depth, for every call that returns. The claims are in promises.stet and rugged.stet. They're about the whole of each line, in exact arithmetic, and not only its points.
+
+**The first three assume one thing, which is only tested.** A point's side of a line is first estimated in floats, with a known bound on the error. The proofs assume that an estimate is right when it's clear of that bound. The exact arithmetic for the other cases is proved.
+
+- **Borders never cross.** Two borders only meet at an end of both, and no border crosses or touches itself. Every piece of a polygon's outline or holes lies along a border.
+- **Landmarks stay in their regions.** A landmark is never on a border, and it's inside just the regions that it's inside at depth 0. That it starts inside its own region is checked by each call of `roughen`, and that check is only tested.
+- **Neighbors stay sealed.** If two sides of the polygons at depth 0 have more than an end in common, they get exactly the same points, and so does their line in `borders`. That your neighbors' sides still come together once nearby corners have been joined is only tested.
+- **Your corners are kept.** Each ring passes in order through the corners that you gave it, leaving out repeats in a row. A corner either stays put or becomes another of your corners that's within the tolerance, as floats measure it. At depth 0, a ring has no point that isn't one of the map's corners. Which of those an edge gains from its neighbors is only tested.
+- **A finer polygon passes through all the points of a coarser one,** in the same order.
+
+Bends and fences are proposed in rounded arithmetic, and each is checked as it's made. A piece stays straight if none passes. The proofs show that those checks are enough: an edge has a fence for every edge and landmark within its reach, all of it stays in its corridor, and two corridors only meet at a shared corner.
 
 ## What's only tested
-- That borders never cross, that landmarks stay in their regions, and that no two corridors overlap. Each fence is checked as it's made, to have its two sides apart, and an edge stays straight if that fails. The tests use separate, exact geometry on maps with slivers, thin wedges, islands, landmarks a billionth of an edge from a border, and floats down to their last bit.
-- The exact arithmetic, matching up neighbors' edges, refusing bad maps, and getting the same outlines from the same seed.
+- That good maps are accepted, and that their borders do wander. The proofs would also hold of a package that refused every map, or left it straight.
+- That overlapping regions are refused, and the reason that each refusal gives. It's proved that no map with crossing edges is accepted, but not that none has one region lying inside another.
+- That regions never come to overlap in that way either, as they would if a coast swallowed an islet whole.
+- That a tolerance closes the gaps between neighbors. It's tried on maps of shaken cells, with tolerances up to a tenth of a cell, and on a wall of bricks in 32-bit floats. One that's barely wider than the gaps can leave a sliver open, or have a good map refused.
+- That a seed draws the same outlines from one version to the next. tests/pinned.tests has some, to the last bit.
+
+The tests also try the proved rules with separate, exact geometry, on maps with slivers, thin wedges, islands, landmarks a billionth of an edge from a border, and floats down to their last bit.

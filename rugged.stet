@@ -60,8 +60,9 @@ pub type RoughMap { network: Network, survey: Survey }
 // on the two sides, and the second is none where there's no region. Two kinds must get the same
 // answer in either order.
 //
-// Corners that are within `tolerance` of each other or of an edge are taken to meet there. By
-// default, that only covers rounding errors.
+// Corners that are within `tolerance` of each other or of an edge are taken to meet there, but none
+// moves further than that. By default, it only covers rounding errors. For a rougher map, make it
+// about ten times the gaps that it has to close.
 pub fn roughen<Kind: Copy>(
   regions: [Region<Kind>],
   roughness: fn(Kind, Kind?) -> F64,

@@ -96,6 +96,15 @@ test "a tolerance closes a gap that's wider than a rounding error" {
   ) fails :bad_tolerance
 }
 
+test "the default tolerance is 1e-12 of the largest coordinate" {
+  (gap, is_closed) = each((0.9e-9, true), (1.1e-9, false))
+  west = rectangle(0, 0, 1, 1)
+  east = rectangle(1, 0, 2, 1).map(corner => corner + Point { x: gap, y: 0.0 })
+  far = each(rectangle(-1000, 0, -999, 1), rectangle(0, -1000, 1, -999))
+  map = roughen([land(west), land(far), land(east)], wild)
+  expect map.polygon(2, 0).outline[0] == if is_closed { west[1] } else { east[0] }
+}
+
 test "a refusal says which regions are at fault, and where" {
   _ = roughen([land(rectangle(0, 0, 9, 9)), land(ring([(2, 3), (5, 3), (5, 6)]))], wild) catch e {
     expect "{e}" == "regions 0 and 1 overlap near (2, 3)"

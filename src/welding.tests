@@ -44,3 +44,14 @@ test "two copies of a corner stay together, though they're halfway between two o
   welded = weld([west, east, first, second], 1.0)
   expect welded[2][0] == west[0] and welded[3][0] == west[0]
 }
+
+test "the tolerance is a distance, from a corner or from an edge" {
+  large = ring([(0.0, 0.0), (40.0, 30.0), (0.0, 30.0)])
+  (scale, is_near) = each((0.99, true), (1.01, false))
+  off_corner = Point { x: -3.0, y: -4.0 } * scale
+  off_edge = Point { x: 20.0, y: 15.0 } + Point { x: 3.0, y: -4.0 } * scale
+  small: List<Point> = [off_corner, Point { x: 20.0, y: -20.0 }, off_edge]
+  welded = weld([large, small], 5.0)
+  expect welded[0].has(off_edge) == is_near
+  expect welded[1][0] == if is_near { large[0] } else { off_corner }
+}

@@ -79,8 +79,7 @@ test "cells whose corners differ by rounding are sealed, all the way out to the 
 
 // Scatters triangles on a small grid, keeping those that fit. They touch at corners and partway
 // along edges, and leave slivers and pockets between them.
-test "scattered triangles keep the rules, and keep their corners" {
-  seed = each(0..20)
+fn scattered_triangles(seed: Int) -> List<Region<Int>> {
   var rng = random.new(seed), regions = List<Region<Int>>()
   for kind in 0..60 {
     region = Region { kind, outline: List.filled_by(3, _ => point(rng.below(7), rng.below(7))) }
@@ -88,10 +87,36 @@ test "scattered triangles keep the rules, and keep their corners" {
     regions.push(with_close_landmarks(region, edit rng))
   }
 
+  regions
+}
+
+test "scattered triangles keep the rules, and keep their corners" {
+  seed = each(0..20)
+  regions = scattered_triangles(seed)
+  expect regions.size > 1
   map = roughen(regions, roughness, seed)
   expect_rules(regions, map, 4)
   for i, polygon in map.polygons(4) {
     expect polygon.outline.filter(p => regions[i].outline.has(p)) == regions[i].outline
+  }
+}
+
+// The proof that a landmark stays in its region starts from this check. Many of these are on a
+// border, or level with a corner.
+test "a landmark is accepted exactly when it's strictly inside its region" (seed: Int) {
+  triangles = scattered_triangles(seed)
+  var rng = random.new(seed)
+  for _ in 0..20 {
+    landmark = point(rng.below(13), rng.below(13)) * 0.5
+    for home, triangle in triangles {
+      var regions = copy triangles
+      regions[home].landmarks = [landmark]
+      if judge.is_strictly_inside(landmark, Polygon { outline: triangle.outline }) {
+        expect roughen(regions, wild) succeeds
+      } else {
+        expect roughen(regions, wild) fails :stray_landmark(home, landmark)
+      }
+    }
   }
 }
 

@@ -4,7 +4,7 @@
 part of spot
 
 // The place that's `share / whole` of the way along a segment is on it.
-proof fn all_of_a_segment_counts(spot: Spot, segment: Segment, share: Int, whole: Int) {
+pub proof fn all_of_a_segment_counts(spot: Spot, segment: Segment, share: Int, whole: Int) {
   require 0 <= share <= whole, spot.divisor == whole
   require spot.x == units(segment.from.x) * (whole - share) + units(segment.to.x) * share
   require spot.y == units(segment.from.y) * (whole - share) + units(segment.to.y) * share
@@ -20,14 +20,14 @@ proof fn all_of_a_segment_counts(spot: Spot, segment: Segment, share: Int, whole
 }
 
 // A spot can't be at two different points, so a crossing can't pass for a corner.
-proof fn a_spot_is_one_place(spot: Spot, a: Point, b: Point) {
+pub proof fn a_spot_is_one_place(spot: Spot, a: Point, b: Point) {
   claim if spot.is_at(a) and spot.is_at(b) { a == b or has_nan(a) or has_nan(b) }
 
   offsets_keep_precedence(spot, a, b)
 }
 
 // A triangle winds once around a spot that's to the left of all its sides.
-proof fn a_triangle_winds_once(spot: Spot, a: Point, b: Point, c: Point) {
+pub proof fn a_triangle_winds_once(spot: Spot, a: Point, b: Point, c: Point) {
   require spot.turn_from(Segment { from: a, to: b }) > 0
   require spot.turn_from(Segment { from: b, to: c }) > 0
   require spot.turn_from(Segment { from: c, to: a }) > 0
