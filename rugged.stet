@@ -15,8 +15,7 @@ import ./src/overlaps { only_meet_at_ends, refuse_overlaps }
 import ./src/plane { estimates_are_right, has_nan }
 import ./src/problem { max_coordinate }
 import ./src/spot {
-  Spot, closed, crossings_add_up, crossings_reverse, on_joined_path, on_reversed_path,
-  on_reversed_segment,
+  Spot, closed, crossings_add_up, crossings_reverse, on_reversed_path, on_reversed_segment,
 }
 import ./src/subsequence { backward, joined, passes_through }
 import ./src/survey { RoughEdge, Survey, edge_avoids_landmark, edge_stays_simple, edges_stay_apart }
@@ -89,7 +88,6 @@ pub fn roughen<Kind: Copy>(
   if not (slack >= 0.0 and slack.is_finite()) { fail :bad_tolerance }
 
   network = Network(regions.map(region => region.polygon()), slack)
-  prove are_distinct(network.edges)
   locator = Locator(network.edges)
   refuse_overlaps(locator)
   landmarks = checked_landmarks(regions, locator)
@@ -176,8 +174,6 @@ fn largest_coordinate<Kind>(regions: [Region<Kind>]) -> F64 fails Problem {
 
   var largest = 0.0
   for position, region in regions {
-    invariant every earlier in regions[..position] { not earlier.has_nan() }
-
     points = region.outline + region.holes.flat_map(hole => hole) + region.landmarks
     for done, point in points {
       invariant every earlier in points[..done] { not has_nan(earlier) }

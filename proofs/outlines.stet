@@ -26,7 +26,6 @@ proof fn borders_avoid_landmark(map: RoughMap, landmark: Point, depth: Size) {
         and not spot.is_on_path(map.survey.path(edge, depth))
     } by {
       edge_avoids_landmark(map.survey, edge, position, depth, spot)
-      edge_avoids_landmark(map.survey, edge, position, 0, spot)
     }
   }
 }
@@ -44,6 +43,8 @@ proof fn polygon_is_walked(map: RoughMap, region: Size, depth: Size, spot: Spot)
   claim every hole in map.network.boundaries[region].holes { map.is_walked(hole, depth, spot) }
 
   (boundary, shape) = (map.network.boundaries[region], map.network.shapes[region])
+
+  // The outline and each hole are walked alike.
   ring_is_walked(map, boundary.outline, shape.outline, depth, spot)
   prove every i, hole in boundary.holes { map.is_walked(hole, depth, spot) } by {
     ring_is_walked(map, hole, shape.holes[i], depth, spot)
@@ -58,8 +59,6 @@ proof fn ring_is_walked(map: RoughMap, steps: [Step], corners: [Point], depth: S
   if steps.size > 0 {
     steps_are_walked(map, steps, corners, steps.size, depth, spot)
     steps_are_walked(map, steps, corners, steps.size, 0, spot)
-    prove identical(closed(map.ring(steps, depth)), map.trail(steps, corners, steps.size, depth))
-    prove identical(closed(map.ring(steps, 0)), map.trail(steps, corners, steps.size, 0))
   }
 }
 
@@ -118,7 +117,6 @@ proof fn trail_grows(
   claim spot.crossings(trail) == spot.crossings(before) + spot.crossings(last)
 
   prove identical(trail, before + last[1..])
-  on_joined_path(spot, before, last)
   crossings_add_up(spot, before, last)
 }
 
@@ -132,13 +130,8 @@ proof fn step_is_walked(map: RoughMap, step: Step, end: Point, depth: Size, spot
     spot.crossings(path) == spot.crossings(map.stretch(step, 0) + [end])
   }
 
-  (rough, straight) = (map.survey.path(step.edge, depth), map.survey.path(step.edge, 0))
+  rough = map.survey.path(step.edge, depth)
   prove identical(path, if step.is_forward { rough } else { rough.reversed() })
-  prove identical(
-    map.stretch(step, 0) + [end],
-    if step.is_forward { straight } else { straight.reversed() },
-  )
   on_reversed_path(spot, rough)
   crossings_reverse(spot, rough)
-  crossings_reverse(spot, straight)
 }

@@ -25,10 +25,7 @@ pub fn BoundsTree.new(items: [Bounds]) -> BoundsTree {
 
   positions = in_curve_order(items)
   var levels = List<List<Bounds>>(), level = positions.map(position => items[position])
-  spec leaves = level
   while level.size > 1 {
-    invariant identical(levels.first() else level, leaves)
-    invariant every height in 1..levels.size { is_above(levels[height], levels[height - 1]) }
     invariant if levels.last() is some(below) { is_above(level, below) }
     decreases level.size
 
@@ -67,7 +64,6 @@ fn BoundsTree.search(self, height: Size, first: Size, area: Bounds, edit found: 
   decreases height
 
   for i, node in @levels[height][first..].first_items(fanout) {
-    invariant every position in old found { found.has(position) }
     invariant every leaf, position in @positions {
       if first <= @way_up(leaf, height, area) < first + i { found.has(position) }
     }
@@ -97,11 +93,7 @@ fn union_of(items: [Bounds]) -> Bounds {
   claim every item in items { result.covers(item) }
 
   var whole = items[0]
-  for done, item in items {
-    invariant every earlier in items[..done] { whole.covers(earlier) }
-
-    whole = whole.union(item)
-  }
+  for item in items { whole = whole.union(item) }
 
   whole
 }

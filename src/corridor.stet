@@ -15,9 +15,8 @@ import ./bounds { Bounds }
 import ./divider
 import ./plane { Point, Segment, estimates_are_right, turned_right }
 import ./spot {
-  Spot, bounds_meet, bounds_nest, crossings_add_up, on_joined_path, on_one_piece,
-  once_on_joined_path, sides_swap, shares_side, stays_in_bounds, stays_on_left, sweeps_in_bounds,
-  sweeps_on_left,
+  Spot, bounds_meet, bounds_nest, crossings_add_up, once_on_joined_path, sides_swap, shares_side,
+  stays_in_bounds, stays_on_left, sweeps_in_bounds, sweeps_on_left,
 }
 import ./subsequence { joined, passes_through }
 
@@ -150,10 +149,6 @@ pub proof fn fence_parts(a: Corridor, b: Corridor, spot: Spot) {
   claim if a.includes(spot) and b.includes(spot) {
     spot.is_end_of(a.span) and spot.is_end_of(b.span)
   }
-
-  if a.fences.first_where(fence => a.shares(fence, b)) is some(fence) {
-    sides_swap(spot, a.span.to, fence.line)
-  }
 }
 
 // At any depth, the whole of every piece is in the corridor.
@@ -165,14 +160,11 @@ pub proof fn path_is_included(corridor: Corridor, depth: Size, spot: Spot) {
 
   path_splits(corridor, depth)
   if depth > 0 and corridor.halves() is some((first, second)) {
-    prove corridor.splits_into(first, second)
     path_is_included(first, depth - 1, spot)
     path_is_included(second, depth - 1, spot)
-    on_joined_path(spot, first.path(depth - 1), second.path(depth - 1))
     half_is_included(corridor, first, first.span.to, spot)
     half_is_included(corridor, second, first.span.to, spot)
   } else {
-    on_one_piece(spot, corridor.span)
     span_is_included(corridor, spot)
   }
 }
@@ -184,12 +176,12 @@ pub proof fn path_is_simple(corridor: Corridor, depth: Size, spot: Spot) {
   claim spot.is_passed_at_most_once(corridor.path(depth))
   decreases depth
 
-  path_splits(corridor, depth)
   if depth > 0 and corridor.halves() is some((first, second)) {
-    prove corridor.splits_into(first, second)
     path_is_simple(first, depth - 1, spot)
     path_is_simple(second, depth - 1, spot)
     path_is_included(first, depth - 1, spot)
+
+    // The second half keeps to its corridor too, so the two can only meet at the bend.
     path_is_included(second, depth - 1, spot)
     halves_meet_at_bend(corridor, first, second, spot)
     once_on_joined_path(spot, first.path(depth - 1), second.path(depth - 1))
@@ -206,15 +198,12 @@ pub proof fn path_keeps_its_side(corridor: Corridor, depth: Size, spot: Spot) {
 
   path_splits(corridor, depth)
   if depth > 0 and corridor.halves() is some((first, second)) {
-    prove corridor.splits_into(first, second)
     half_excludes(corridor, first, spot)
-    half_excludes(corridor, second, spot)
+    half_excludes(corridor, second, spot)  // Each half keeps any fence that the spot still needs.
     path_keeps_its_side(first, depth - 1, spot)
     path_keeps_its_side(second, depth - 1, spot)
     crossings_add_up(spot, first.path(depth - 1), second.path(depth - 1))
     excluded_is_not_swept(corridor, first.span.to, spot)
-  } else {
-    on_one_piece(spot, corridor.span)
   }
 }
 

@@ -41,8 +41,6 @@ pub proof fn units_keep_order(a: F64, b: F64) {
   claim if a == b { units(a) == units(b) }
 
   (ea, fa, eb, fb) = (exponent_of(a), fraction_of(a), exponent_of(b), fraction_of(b))
-  prove if a == b { ea == eb and fa == fb }
-  prove if a < 0.0 { ea > 0 or fa > 0 }
   if 0.0 <= a < b { magnitude_grows(ea, fa, eb, fb) }
   if a < b < 0.0 { magnitude_grows(eb, fb, ea, fa) }
 }
@@ -52,10 +50,4 @@ proof fn magnitude_grows(exponent: Int, fraction: u64, next_exponent: Int, next_
   require exponent < next_exponent or (exponent == next_exponent and fraction < next_fraction)
 
   claim magnitude(exponent, fraction) < magnitude(next_exponent, next_fraction)
-
-  if exponent < next_exponent {
-    power_of_two_is_monotonic(exponent, next_exponent - 1)
-    prove magnitude(exponent, fraction) < leading_bit * power(2, exponent)
-    prove leading_bit * power(2, next_exponent - 1) <= magnitude(next_exponent, next_fraction)
-  }
 }

@@ -112,12 +112,6 @@ fn Builder.add_holes(edit self, rings: [List<Point>], region: Size) -> List<List
   var holes = List<List<Step>>()
   for done, ring in rings {
     invariant keeps_spans(@edges, old @edges) and holes.size == done
-    invariant every i, steps in holes { runs_along(@edges, steps, rings[i]) }
-    invariant if are_normal(old @edges) and every hole in rings {
-      every corner in hole { is_normal(corner) }
-    } {
-      are_normal(@edges)
-    }
 
     holes.push(@add_ring(ring, region, is_hole: true))
   }

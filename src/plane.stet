@@ -47,8 +47,6 @@ pub fn Segment.side_of(self, point: Point) -> Side {
     units_keep_order(@to.y, @from.y)
     units_keep_order(point.x, @from.x)
     units_keep_order(point.y, @from.y)
-    units_keep_order(point.x, @to.x)
-    units_keep_order(point.y, @to.y)
   }
 
   if is_plainly_on or point == @to { :on } else { @exact_side_of(point) }

@@ -14,8 +14,7 @@ import ./corridor {
 import ./divider
 import ./plane { Point, Segment, estimates_are_right, has_nan, precedes }
 import ./spot {
-  Spot, bounds_meet, on_one_piece, shares_bounds, shares_side, sides_swap, stays_in_bounds,
-  stays_on_left,
+  Spot, bounds_meet, shares_bounds, shares_side, sides_swap, stays_in_bounds, stays_on_left,
 }
 
 pub data RoughEdge { span: Segment, roughness: Roughness }
@@ -86,6 +85,7 @@ pub proof fn edges_stay_apart(survey: Survey, i: Size, j: Size, depth: Size, spo
   path_is_bounded(survey, i, depth, spot)
   path_is_bounded(survey, j, depth, spot)
   if survey.corridor(i) is some(own) {
+    // The other edge is either straight, or has a corridor of its own.
     corridor_avoids_span(survey, i, j, own, spot)
     if survey.corridor(j) is some(other) { corridors_are_private(survey, i, j, own, other, spot) }
   }
@@ -119,8 +119,6 @@ pub proof fn edge_avoids_landmark(
   if survey.corridor(edge) is some(own) {
     landmark_is_excluded(survey.edges[edge], own, survey.landmarks[landmark], spot)
     path_keeps_its_side(own, depth, spot)
-  } else {
-    on_one_piece(spot, survey.edges[edge].span)
   }
 }
 
@@ -156,7 +154,6 @@ fn Survey.fences_around(self, edge: RoughEdge) -> List<Fence>? {
 
   near_landmarks = @landmark_tree.overlapping(area)
   for done, i in near_landmarks {
-    invariant are_around(edge, fences)
     invariant every other in @edges { fences_off_edge(edge, other, fences) }
     invariant every j, landmark in @landmarks {
       if near_landmarks[..done].has(j) { fences_off_landmark(edge, landmark, fences) }

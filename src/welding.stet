@@ -21,9 +21,7 @@ pub fn weld(rings: [List<Point>], tolerance: F64) -> List<List<Point>> {
     invariant welded.size == done and start == points_of(rings[..done]).size
     invariant every i, earlier in welded { is_welded(earlier, rings[i], points, tolerance) }
 
-    proof ring_is_in_place(rings, done)
     own = joined[start..start + ring.size]
-    prove are_joined(own, ring, points, tolerance)
     welded.push(weld_ring(own, corners, tree, tolerance))
     start += ring.size
   }
@@ -40,10 +38,8 @@ fn weld_ring(ring: [Point], corners: [Point], tree: BoundsTree, tolerance: F64) 
 
   var points = List<Point>()
   for done, edge in edges_of(ring) {
+    // Gaining corners never loses or reorders the ring's own.
     invariant passes_through(points, without_repeats(ring, done))
-    invariant every point in points {
-      any corner in ring + corners { identical(point, corner) }
-    }
 
     if edge.from == edge.to { continue }
     nearby = tree.overlapping(Bounds.of_segment(edge).grown(tolerance)).map(i => corners[i])
@@ -70,15 +66,10 @@ fn join_corners(points: [Point], tolerance: F64) -> (List<Point>, List<Point>) {
   var joined = points.map(normalized)
   var choices = List.filled(points.size, Choices.zero)
   for i, point in points {
-    invariant every corner in corners { is_given(corner, points) }
-    invariant are_joined(joined, points, points, tolerance)
-
     if choices[i] is not :zero { continue }
     corner = normalized(point)
     corners.push(corner)
     for near in tree.overlapping(Bounds.of_point(corner).grown(tolerance)) {
-      invariant are_joined(joined, points, points, tolerance)
-
       if not is_within(corner, points[near], tolerance) { continue }
       joined[near] = corner
       choices[near] = if choices[near] is :zero { :one } else { :several }
@@ -88,8 +79,6 @@ fn join_corners(points: [Point], tolerance: F64) -> (List<Point>, List<Point>) {
   // A point that could become either of two corners goes with the nearest point that has settled,
   // which is likely to be a neighbor's copy of it. Parting those would open a gap along their edge.
   for i, point in points {
-    invariant are_joined(joined, points, points, tolerance)
-
     if choices[i] is not :several { continue }
     leader = tree.overlapping(Bounds.of_point(point).grown(tolerance))
       .filter(near => choices[near] is :one and is_within(joined[near], point, tolerance))
@@ -164,10 +153,3 @@ spec fn without_repeats(ring: [Point], count: Int) -> [Point] {
 }
 
 pub spec fn points_of(rings: [List<Point>]) -> [Point] { rings.flat_map(ring => ring) }
-
-proof fn ring_is_in_place(rings: [List<Point>], i: Int) {
-  require 0 <= i < rings.size
-
-  claim identical(points_of(rings[..i + 1]), points_of(rings[..i]) + rings[i])
-  claim identical(points_of(rings), points_of(rings[..i + 1]) + points_of(rings[i + 1..]))
-}

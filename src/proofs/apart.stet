@@ -65,11 +65,7 @@ proof fn path_is_bounded(survey: Survey, edge: Size, depth: Size, spot: Spot) {
     }
   }
 
-  if survey.corridor(edge) is some(own) {
-    path_is_included(own, depth, spot)
-  } else {
-    on_one_piece(spot, survey.edges[edge].span)
-  }
+  if survey.corridor(edge) is some(own) { path_is_included(own, depth, spot) }
 }
 
 proof fn landmark_is_excluded(edge: RoughEdge, own: Corridor, landmark: Point, spot: Spot) {

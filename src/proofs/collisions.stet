@@ -89,10 +89,6 @@ proof fn zero_is_between(a: Offset, b: Offset) {
   claim if are_opposite(a, b) {
     a.is_zero() or b.is_zero() or Offset { x: 0, y: 0 }.is_between(a, b)
   }
-
-  prove turn(a, b, Offset { x: 0, y: 0 }) == cross(a, b)
-
-  if are_opposite(a, b) { signs_are_opposite(a, b) }
 }
 
 // If zero is inside both segments, they either cross there or are in line.
@@ -108,12 +104,12 @@ proof fn offsets_collide(a: Offset, b: Offset, c: Offset, d: Offset) {
     or b.is_between(c, d)
 
   zero_is_between(a, b)
-  zero_is_between(c, d)
+  zero_is_between(c, d)  // So an end of either that's at zero is on the other.
   if not (a.is_zero() or b.is_zero() or c.is_zero() or d.is_zero()) {
     turn_through_zero(a, b, c)
     turn_through_zero(a, b, d)
     turn_through_zero(c, d, a)
-    turn_through_zero(c, d, b)
+    turn_through_zero(c, d, b)  // So all four turns are zero, or each pair differs in sign.
   }
 }
 
@@ -124,14 +120,7 @@ proof fn turn_through_zero(a: Offset, b: Offset, point: Offset) {
   claim turn(a, b, point) == cross(b, point) + cross(point, a)
   claim cross(a, point) == -cross(point, a) and cross(b, point) == -cross(point, b)
 
-  prove turn(a, b, point) == cross(a, b) + cross(b, point) + cross(point, a)
-
-  signs_are_opposite(a, b)
   corners_balance(a, b, point)
-  sign_of_product(cross(b, point), a.x)
-  sign_of_product(cross(b, point), a.y)
-  sign_of_product(cross(point, a), b.x)
-  sign_of_product(cross(point, a), b.y)
 }
 
 // A triangle's corners add up to zero, if each is weighted by the cross product of the others.

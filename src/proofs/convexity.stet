@@ -45,8 +45,6 @@ pub proof fn shares_side(spot: Spot, point: Point, line: Segment) {
   claim if spot.is_at(point) {
     side_for(spot.turn_from(line)) == side_for(line.turn_to(point))
   }
-
-  offsets_keep_turn(spot, line, point)
 }
 
 pub proof fn shares_bounds(spot: Spot, point: Point, area: Bounds) {
@@ -55,10 +53,6 @@ pub proof fn shares_bounds(spot: Spot, point: Point, area: Bounds) {
   offset_is_bounded(spot, point, area)
   offsets_keep_order(spot, point, area.low)
   offsets_keep_order(spot, area.high, point)
-}
-
-pub proof fn ends_are_on(spot: Spot, segment: Segment) {
-  claim if spot.is_end_of(segment) { spot.is_on(segment) }
 }
 
 pub proof fn sides_swap(spot: Spot, point: Point, line: Segment) {
@@ -99,7 +93,6 @@ proof fn offsets_keep_turn(spot: Spot, line: Segment, point: Point) {
   claim side_for(scaled) == side_for(line.turn_to(point))
 
   prove scaled == spot.divisor * spot.divisor * line.turn_to(point)
-  sign_of_product(spot.divisor * spot.divisor, line.turn_to(point))
 }
 
 // The turn to zero is a weighted mean of the turns to `a` and `b`.
@@ -112,10 +105,10 @@ proof fn zero_is_on_left(from: Offset, to: Offset, a: Offset, b: Offset) {
   claim cross(from, to) > 0 or (cross(from, to) == 0 and (a.is_zero() or b.is_zero()))
 
   prove (b.x - a.x) * cross(from, to) == b.x * to_a - a.x * to_b + (to.x - from.x) * cross(a, b)
+
+  // For an upright segment, the weights have to come from y.
   prove (b.y - a.y) * cross(from, to) == b.y * to_a - a.y * to_b + (to.y - from.y) * cross(a, b)
   signs_are_opposite(a, b)
-  mean_is_positive(a.x, b.x, to_a, to_b, cross(from, to))
-  mean_is_positive(a.y, b.y, to_a, to_b, cross(from, to))
 }
 
 proof fn signs_are_opposite(a: Offset, b: Offset) {
@@ -124,24 +117,4 @@ proof fn signs_are_opposite(a: Offset, b: Offset) {
   claim a.is_zero()
     or b.is_zero()
     or (side_for(a.x) == side_for(-b.x) and side_for(a.y) == side_for(-b.y))
-
-  sign_of_product(a.x, b.y)
-  sign_of_product(a.y, b.x)
-}
-
-proof fn mean_is_positive(a: Int, b: Int, at_a: Int, at_b: Int, mean: Int) {
-  require min(a, b) <= 0 <= max(a, b), at_a >= 0, at_b >= 0, at_a + at_b > 0
-  require (b - a) * mean == b * at_a - a * at_b
-
-  claim if a != b { mean >= 0 }
-  claim if a != 0 and b != 0 { mean > 0 }
-
-  sign_of_product(b - a, mean)
-  sign_of_product(b, at_a)
-  sign_of_product(a, at_b)
-}
-
-proof fn sign_of_product(a: Int, b: Int) {
-  claim (a * b > 0) == ((a > 0 and b > 0) or (a < 0 and b < 0))
-  claim (a * b == 0) == (a == 0 or b == 0)
 }

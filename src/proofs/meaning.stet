@@ -36,9 +36,5 @@ pub proof fn a_triangle_winds_once(spot: Spot, a: Point, b: Point, c: Point) {
 
   (u, v, w) = (spot.offset_to(a), spot.offset_to(b), spot.offset_to(c))
   corners_balance(u, v, w)
-  sign_of_product(cross(v, w), u.y)
-  sign_of_product(cross(w, u), v.y)
-  sign_of_product(cross(u, v), w.y)
-  prove u.y != 0 or v.y != 0
   prove spot.crossings([a, b, c, a]) == ray_crossing(u, v) + ray_crossing(v, w) + ray_crossing(w, u)
 }

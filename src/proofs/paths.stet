@@ -4,19 +4,6 @@ part of spot
 
 pub proof fn on_one_piece(spot: Spot, segment: Segment) {
   claim spot.is_on_path([segment.from, segment.to]) == spot.is_on(segment)
-  claim spot.crossings([segment.from, segment.to]) == spot.crossing(segment)
-
-  prove spot.is_on_piece([segment.from, segment.to], 0) == spot.is_on(segment)
-}
-
-pub proof fn on_joined_path(spot: Spot, first: [Point], second: [Point]) {
-  require leads_into(first, second)
-
-  claim if spot.is_on_path(first + second[1..]) {
-    spot.is_on_path(first) or spot.is_on_path(second)
-  }
-
-  pieces_of_joined_path(spot, first, second)
 }
 
 pub proof fn once_on_joined_path(spot: Spot, first: [Point], second: [Point]) {
@@ -48,10 +35,6 @@ pub proof fn on_reversed_segment(spot: Spot, segment: Segment) {
 
 pub proof fn on_reversed_path(spot: Spot, path: [Point]) {
   claim if spot.is_on_path(path.reversed()) { spot.is_on_path(path) }
-
-  prove every piece in 0..path.size {
-    if spot.is_on_piece(path.reversed(), piece) { spot.is_on_piece(path, path.size - 2 - piece) }
-  }
 }
 
 pub proof fn crossings_reverse(spot: Spot, path: [Point]) {
@@ -63,9 +46,7 @@ pub proof fn crossings_reverse(spot: Spot, path: [Point]) {
     before = path[..path.size - 1]
     prove spot.crossing(last.reversed()) == -spot.crossing(last)
     crossings_reverse(spot, before)
-    on_one_piece(spot, last.reversed())
     crossings_add_up(spot, [last.to, last.from], before.reversed())
-    prove identical(path.reversed(), [last.to, last.from] + before.reversed()[1..])
   }
 }
 
@@ -76,9 +57,6 @@ proof fn ends_are_on_path(spot: Spot, path: [Point]) {
 
   claim if spot.is_at(path[0]) { spot.is_on_piece(path, 0) }
   claim if spot.is_at(path[last]) { spot.is_on_piece(path, last - 1) }
-
-  ends_are_on(spot, Segment { from: path[0], to: path[1] })
-  ends_are_on(spot, Segment { from: path[last - 1], to: path[last] })
 }
 
 proof fn pieces_of_joined_path(spot: Spot, first: [Point], second: [Point]) {

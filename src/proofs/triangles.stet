@@ -52,9 +52,6 @@ proof fn swept_is_surrounded(a: Offset, b: Offset, c: Offset) {
   prove cross(c, a) == -cross(a, c)
 
   corners_balance(a, b, c)
-  sign_of_product(cross(b, c), a.y)
-  sign_of_product(cross(c, a), b.y)
-  sign_of_product(cross(a, b), c.y)
 }
 
 proof fn zero_is_among(a: Offset, b: Offset, c: Offset) {
@@ -64,8 +61,6 @@ proof fn zero_is_among(a: Offset, b: Offset, c: Offset) {
   claim min(a.y, min(b.y, c.y)) <= 0 <= max(a.y, max(b.y, c.y))
 
   corners_balance(a, b, c)
-  mean_has_sign(cross(b, c), cross(c, a), cross(a, b), a.x, b.x, c.x, 0)
-  mean_has_sign(cross(b, c), cross(c, a), cross(a, b), a.y, b.y, c.y, 0)
 }
 
 proof fn triangle_is_on_left(from: Offset, to: Offset, a: Offset, b: Offset, c: Offset) {
@@ -76,9 +71,7 @@ proof fn triangle_is_on_left(from: Offset, to: Offset, a: Offset, b: Offset, c: 
 
   claim cross(from, to) >= 0
 
-  (u, v, w) = (cross(b, c), cross(c, a), cross(a, b))
   turns_balance(from, to, a, b, c)
-  mean_has_sign(u, v, w, turn(from, to, a), turn(from, to, b), turn(from, to, c), cross(from, to))
 }
 
 proof fn turns_balance(from: Offset, to: Offset, a: Offset, b: Offset, c: Offset) {
@@ -86,17 +79,4 @@ proof fn turns_balance(from: Offset, to: Offset, a: Offset, b: Offset, c: Offset
     == cross(b, c) * turn(from, to, a)
       + cross(c, a) * turn(from, to, b)
       + cross(a, b) * turn(from, to, c)
-}
-
-proof fn mean_has_sign(u: Int, v: Int, w: Int, a: Int, b: Int, c: Int, mean: Int) {
-  require are_weights(u, v, w), (u + v + w) * mean == u * a + v * b + w * c
-
-  claim if a >= 0 and b >= 0 and c >= 0 { mean >= 0 }
-  claim if a > 0 and b > 0 and c > 0 { mean > 0 }
-  claim if a < 0 and b < 0 and c < 0 { mean < 0 }
-
-  sign_of_product(u + v + w, mean)
-  sign_of_product(u, a)
-  sign_of_product(v, b)
-  sign_of_product(w, c)
 }
