@@ -56,7 +56,7 @@ These hold at every depth, for every call that returns. The claims are in promis
 - **Borders never cross.** Two borders only meet at an end of both, and no border crosses or touches itself. Every piece of a polygon's outline or holes lies along a border.
 - **Landmarks stay in their regions.** A landmark is never on a border, and it's inside just the regions that it's inside at depth 0. That it starts inside its own region is checked by each call of `roughen`, and that check is only tested.
 - **Neighbors stay sealed.** If two sides of the polygons at depth 0 have more than an end in common, they get exactly the same points, and so does their line in `borders`. That your neighbors' sides still come together once nearby corners have been joined is only tested.
-- **Your corners are kept.** Each ring passes in order through the corners that you gave it, leaving out repeats in a row. A corner either stays put or becomes another of your corners that's within the tolerance, as floats measure it. At depth 0, a ring has no point that isn't one of the map's corners. Which of those an edge gains from its neighbors is only tested.
+- **Your corners are kept.** Each ring passes in order through the corners that you gave it, leaving out repeats in a row. A corner either stays put or becomes another of your corners that's within the tolerance. At depth 0, a ring has no point that isn't one of the map's corners. Measuring that distance, working out the default tolerance and choosing which corners an edge gains from its neighbors are only tested.
 - **A finer polygon passes through all the points of a coarser one,** in the same order.
 
 Bends and fences are proposed in rounded arithmetic, and each is checked as it's made. A piece stays straight if none passes. The proofs show that those checks are enough: an edge has a fence for every edge and landmark within its reach, all of it stays in its corridor, and two corridors only meet at a shared corner.

@@ -3,7 +3,7 @@
 
 import ./bounds { Bounds }
 import ./bounds_tree { BoundsTree }
-import ./plane { Point, Segment, direction, distance, precedes }
+import ./plane { Point, Segment, direction, distance, has_nan, precedes }
 import ./subsequence { passes_through }
 
 // Returns the rings in the same order. A corner stays put unless it's within the tolerance of an
@@ -91,7 +91,12 @@ fn join_corners(points: [Point], tolerance: F64) -> (List<Point>, List<Point>) {
 }
 
 // Adding 0 turns -0 into 0, so that equal corners have the same bits.
-pub fn normalized(point: Point) -> Point { Point { x: point.x + 0.0, y: point.y + 0.0 } }
+pub fn normalized(point: Point) -> Point {
+  // The claims about corners call this too, so they couldn't tell if it moved one.
+  claim result == point or has_nan(point)
+
+  Point { x: point.x + 0.0, y: point.y + 0.0 }
+}
 
 // How many corners a point could still become.
 type Choices = zero | one | several

@@ -22,6 +22,10 @@ proof fn normalized_is_normal(point: Point) { claim has_nan(point) or is_normal(
 proof fn equal_is_identical(a: Point, b: Point) {
   about is_normal(a), is_normal(b)
   claim if is_normal(a) and is_normal(b) and a == b { identical(a, b) }
+
+  prove if a == b {
+    identical(a.x + 0.0, b.x + 0.0) and identical(a.y + 0.0, b.y + 0.0)
+  }
 }
 
 proof fn edges_are_distinct(builder: Builder) {
