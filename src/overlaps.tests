@@ -44,6 +44,11 @@ test "an island may be in a lake, and a ring may reach its hole by a slit" {
   check([Polygon { outline: keyhole }])
 }
 
+test "a lake may have a slit for a river, whichever way its ring runs" {
+  lake = ring([(1, 5), (4, 5), (8, 8), (8, 2), (4, 5)])
+  check([Polygon { outline: square, holes: [each(lake, lake.reversed())] }])
+}
+
 type Coordinate = Int where 0 <= it <= 4
 data Peg { x: Coordinate, y: Coordinate }
 data Triangle { a: Peg, b: Peg, c: Peg }
