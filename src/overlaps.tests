@@ -1,5 +1,5 @@
 import random
-import ../tests/shapes { rectangle, ring }
+import ../tests/shapes { point, rectangle, ring }
 import ./network { Network, Polygon }
 import ./plane { Point }
 
@@ -81,4 +81,30 @@ test "triangles on a small grid are refused exactly when two of them share groun
       expect check(polygons) fails :overlap(_, _, _)
     }
   }
+}
+
+// On so small a grid, many rings touch, cross or retrace themselves.
+fn random_ring(edit rng: random.Rng) -> List<Point> {
+  List.filled_by(3 + rng.below(4), _ => point(rng.below(4), rng.below(4)))
+}
+
+fn is_accepted(polygon: Polygon) -> Bool {
+  check([polygon]) catch _ { return false }
+  true
+}
+
+test "where a ring starts and which way it runs never decide whether it's accepted" {
+  var rng = random.new(each(0..4)), accepted = 0
+  frame = rectangle(-1, -1, 4, 4)
+  for _ in 0..1000 {
+    given = random_ring(edit rng)
+    start = rng.below(given.size)
+    redrawn = (given[start..] + given[..start]).reversed()
+    expect is_accepted(Polygon { outline: redrawn }) == is_accepted(Polygon { outline: given })
+    is_good_hole = is_accepted(Polygon { outline: frame, holes: [given] })
+    expect is_accepted(Polygon { outline: frame, holes: [redrawn] }) == is_good_hole
+    if is_good_hole { accepted += 1 }
+  }
+
+  expect accepted > 300
 }
