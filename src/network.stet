@@ -167,15 +167,23 @@ fn key_of(span: Segment) -> SpanKey {
   (span.from.x.bits(), span.from.y.bits(), span.to.x.bits(), span.to.y.bits())
 }
 
-// The bottom edge at a ring's lowest corner has the ring's inside above it. Unlike the turn at
-// that corner, this is right even if the ring passes through the corner twice.
+// A slit is an edge that a ring runs along in both directions, so it encloses nothing.
+fn without_slits(sides: [Segment]) -> List<Segment> {
+  keys = Set.of(sides.map(key_of))
+  sides.filter(side => not keys.has(key_of(side.reversed())))
+}
+
+// Slits aside, the bottom edge at a ring's lowest corner has the ring's inside above it. Unlike the
+// turn at that corner, this is right even if the ring passes through the corner twice.
 fn is_counterclockwise(sides: [Segment]) -> Bool {
-  var bottom = sides[0], is_leaving = true
-  for side in sides {
+  rim = without_slits(sides)
+  if rim.is_empty() { return true }  // A ring that's all slits is the same either way.
+  var bottom = rim[0], is_leaving = true
+  for side in rim {
     if precedes(side.from, bottom.from) { bottom = side }
   }
 
-  for side in sides {
+  for side in rim {
     if not side.ends_at(bottom.from) { continue }
     outward = if side.from == bottom.from { side } else { side.reversed() }
     if bottom.side_of(outward.to) is :right { (bottom, is_leaving) = (outward, outward == side) }
