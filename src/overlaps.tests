@@ -35,6 +35,11 @@ test "a hole has to be inside its outline, and outside the other holes" {
   expect check([Polygon { outline: square, holes: [square] }]) fails :tangled(0, _)
 }
 
+test "a hole can't twist out through its outline" {
+  bow_tie = ring([(8, 3), (10, 5), (12, 7), (12, 3), (10, 5), (8, 7)])
+  expect check([Polygon { outline: square, holes: [bow_tie] }]) fails :tangled(0, _)
+}
+
 test "an island may be in a lake, and a ring may reach its hole by a slit" {
   check([
     Polygon { outline: square, holes: [rectangle(2, 2, 8, 8)] },
