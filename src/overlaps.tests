@@ -1,7 +1,9 @@
+import math { tau }
 import random
 import ../tests/shapes { point, rectangle, ring }
 import ./network { Network, Polygon }
 import ./plane { Point }
+import ./welding { edges_of }
 
 fn check(polygons: [Polygon]) {
   network = Network(polygons, 0.0)
@@ -112,4 +114,31 @@ test "where a ring starts and which way it runs never decide whether it's accept
   }
 
   expect accepted > 300
+}
+
+// How many times a ring goes counterclockwise around a place that isn't on it.
+fn windings(corners: [Point], place: Point) -> F64 {
+  angle = edges_of(corners.map(corner => corner - place))
+    .sum(side => side.from.cross(side.to).atan2(side.from.dot(side.to)))
+  (angle / tau).round()
+}
+
+test "an accepted ring goes once around its inside, one way, and a hole's is in the outline's" {
+  // None of these is in line with two points of the grid.
+  places = List.filled_by(144, i => point(i % 12, i / 12) * 0.25 + Point { x: 0.013, y: 0.007 })
+  var rng = random.new(each(0..4)), accepted = 0
+  for _ in 0..3000 {
+    outline = if rng.chance(0.8) { rectangle(0, 0, 2, 3) } else { random_ring(edit rng) }
+    hole = random_ring(edit rng)
+    if not is_accepted(Polygon { outline, holes: [hole] }) { continue }
+    for corners in [outline, hole] {
+      turns = places.map(place => windings(corners, place)).filter(count => count != 0.0)
+      expect turns.all(count => count.abs() == 1.0 and count == turns[0])
+    }
+
+    expect places.all(place => windings(hole, place).abs() <= windings(outline, place).abs())
+    accepted += 1
+  }
+
+  expect accepted > 30
 }
