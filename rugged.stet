@@ -11,7 +11,7 @@ part promises, proofs/corners, proofs/outlines, proofs/refinement
 import ./src/corridor { Roughness, bends_are_kept }
 import ./src/locator { Locator, is_off_edges }
 import ./src/network { Boundary, Edge, Network, Step, are_distinct, rings_of, runs_along }
-import ./src/overlaps { only_meet_at_ends, refuse_overlaps }
+import ./src/overlaps { only_meet_at_ends, refuse_overlaps, refuse_twisted_rings }
 import ./src/plane { estimates_are_right, has_nan }
 import ./src/problem { max_coordinate }
 import ./src/spot {
@@ -90,6 +90,7 @@ pub fn roughen<Kind: Copy>(
   network = Network(regions.map(region => region.polygon()), slack)
   locator = Locator(network.edges)
   refuse_overlaps(locator)
+  refuse_twisted_rings(network)
   landmarks = checked_landmarks(regions, locator)
 
   edges = network.edges.map(edge => RoughEdge {

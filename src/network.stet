@@ -85,6 +85,25 @@ pub fn Network.new(polygons: [Polygon], tolerance: F64) -> Network fails Problem
   Network { edges: builder.edges, boundaries, shapes: proof_only(welded) }
 }
 
+// Returns the edges of a map that has nothing but this ring, as the region's outline.
+pub fn Network.ring_alone(self, ring: [Step], region: Size) -> List<Edge> {
+  sides = ring.map(step => {
+    span = @edges[step.edge].span
+    if step.is_forward { span } else { span.reversed() }
+  })
+
+  is_region_on_left = is_counterclockwise(sides)
+  without_slits(sides).map(span => {
+    edge = if is_region_on_left {
+      Edge { span, left: region }
+    } else {
+      Edge { span, right: region }
+    }
+
+    if precedes(span.from, span.to) { edge } else { edge.reversed() }
+  })
+}
+
 pub fn Edge.reversed(self) -> Edge { Edge { span: @span.reversed(), left: @right, right: @left } }
 
 // Returns a region that the edge bounds. If there are two, it's the one that was given first.

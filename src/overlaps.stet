@@ -4,7 +4,7 @@
 
 import ./bounds { Bounds }
 import ./locator { Locator }
-import ./network { Edge, are_distinct }
+import ./network { Edge, Network, are_distinct }
 import ./plane { Segment, estimates_are_right, precedes }
 import ./problem { Problem, overlap }
 import ./spot { Spot, bounds_meet, stays_in_bounds }
@@ -21,6 +21,17 @@ pub fn refuse_overlaps(locator: Locator) fails Problem {
   for wheel in spokes.chunks_by(spoke => spoke.span.from) {
     refuse_disputed_wedges(wheel)
     refuse_wrong_surroundings(wheel[wheel.size - 1], locator)
+  }
+}
+
+// A hole that twists out through a corner of its outline looks like more of the region, so
+// `refuse_overlaps` only sees the twist when it's given that ring by itself.
+pub fn refuse_twisted_rings(network: Network) fails Problem {
+  for region, boundary in network.boundaries {
+    if boundary.holes.is_empty() { continue }
+    for ring in [boundary.outline] + boundary.holes {
+      refuse_overlaps(Locator(network.ring_alone(ring, region)))
+    }
   }
 }
 

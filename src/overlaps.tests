@@ -1,13 +1,15 @@
 import math { tau }
 import random
+import rugged { Region, roughen }
 import ../tests/shapes { point, rectangle, ring }
-import ./network { Network, Polygon }
+import ./network { Polygon }
 import ./plane { Point }
 import ./welding { edges_of }
 
 fn check(polygons: [Polygon]) {
-  network = Network(polygons, 0.0)
-  refuse_overlaps(Locator(network.edges))
+  regions =
+    polygons.map(polygon => Region { kind: 0, outline: polygon.outline, holes: polygon.holes })
+  _ = roughen(regions, (_, _) => 0.0, tolerance: 0.0)
 }
 
 const square = rectangle(0, 0, 10, 10)
