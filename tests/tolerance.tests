@@ -4,7 +4,7 @@ import random
 import rugged { Point, Polygon, Region, RoughMap, roughen }
 import ./judge
 import ./rules { cell_map, expect_rules, moved, wild }
-import ./shapes { point, rectangle }
+import ./shapes { point, rectangle, ring }
 
 // Moves each region's copy of each corner by itself, by up to `error` along each axis.
 fn shaken(regions: [Region<Int>], error: F64, seed: Int) -> List<Region<Int>> {
@@ -58,6 +58,14 @@ test "a slanted brick wall that was stored as 32-bit floats is sealed" {
   expect_sealed(map, p => (p.dot(east) - 10.0).abs() > 9.99 or (p.dot(north) - 4.0).abs() > 3.99)
   expect_corners_kept(regions, map.polygons(0), 0.0)
   expect_rules(regions, map, 3)
+}
+
+test "neighbors stay sealed when joining corners pulls their edges apart" {
+  north = ring([(0, 8), (0, 0), (1000, 0), (1000, 500)])
+  south = ring([(500, -8), (1000, -500), (1000, 0), (500, 0)])
+  map = roughen([north, south].map(outline => Region { kind: 0, outline }), wild, tolerance: 10.0)
+  common = map.borders(0).filter(border => border.neighbor is not none)
+  expect common.map(border => border.points) == [ring([(500, -8), (1000, 0)])]
 }
 
 // Here the errors are as wide as the tolerance, and that's up to a fifth of a cell. Welding can
