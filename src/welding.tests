@@ -1,3 +1,6 @@
+import math { tau }
+import random
+
 fn ring(pairs: [(F64, F64)]) -> List<Point> { pairs.map(((x, y)) => Point { x, y }) }
 
 test "repeated corners are dropped, including one that closes the ring" {
@@ -54,4 +57,27 @@ test "the tolerance is a distance, from a corner or from an edge" {
   welded = weld([large, small], 5.0)
   expect welded[0].has(off_edge) == is_near
   expect welded[1][0] == if is_near { large[0] } else { off_corner }
+}
+
+fn random_offset(edit rng: random.Rng, length: F64) -> Point {
+  angle = tau * rng.float()
+  Point { x: angle.cos(), y: angle.sin() } * length
+}
+
+test "rings that run along each other agree, wherever their corners are moved" (seed: Int) {
+  var rng = random.new(seed)
+  stride = random_offset(edit rng, 10.0)
+  aside = plane.turned_right(stride) * 5.0
+  var left: List<Point> = [stride - aside], right: List<Point> = [stride + aside]
+  var magnets = List<List<Point>>()
+  for i in 0..=6 {
+    // Both rings have the border's ends, and either may have a corner between them.
+    (corner, is_end) = (stride * F64(i), i is 0 | 6)
+    if is_end or rng.chance(0.5) { left.push(corner + random_offset(edit rng, 0.05)) }
+    if is_end or rng.chance(0.5) { right.push(corner + random_offset(edit rng, 0.05)) }
+    if rng.chance(0.7) { magnets.push([corner + random_offset(edit rng, 0.9)]) }
+  }
+
+  [.., one, other] = weld(magnets + [left, right], 1.0) else panic("no ring is dropped")
+  expect one[1..] == other[1..]
 }
