@@ -6,6 +6,19 @@ import ./bounds_tree { BoundsTree }
 import ./plane { Point, Segment, direction, distance, has_nan, precedes }
 import ./subsequence { passes_through }
 
+// A corner that's given within this part of the tolerance of an edge *touches* it. That's a little
+// more than the gaps that README.md says a tolerance is good for.
+const touching_share = 0.15
+
+// All of a map's corners. The tree and the other lists go by position in `given`.
+type Corners {
+  given: [Point],
+  tree: BoundsTree,
+  joined: [Point],
+  touches_an_edge: List<Bool>,
+  tolerance: F64,
+}
+
 // Returns the rings in the same order. A corner stays put unless it's within the tolerance of an
 // earlier one that did, and then it joins one that stays. An edge that passes that near to a corner
 // gains it. No ring has the same corner twice in a row, or ends with its first one.
@@ -14,36 +27,39 @@ pub fn weld(rings: [List<Point>], tolerance: F64) -> List<List<Point>> {
   claim every i, ring in result { is_welded(ring, rings[i], points_of(rings), tolerance) }
 
   points = rings.flat_map(ring => ring)
-  (corners, joined) = join_corners(points, tolerance)
-  tree = BoundsTree(corners.map(Bounds.of_point))
+  tree = BoundsTree(points.map(Bounds.of_point))
+  joined = join_corners(points, tree, tolerance)
+  touches_an_edge = List.filled(points.size, false)
+  var corners = Corners { given: points, tree, joined, touches_an_edge, tolerance }
+  corners.find_touches(rings)
   var welded = List<List<Point>>(), start = 0
   for done, ring in rings {
     invariant welded.size == done and start == points_of(rings[..done]).size
     invariant every i, earlier in welded { is_welded(earlier, rings[i], points, tolerance) }
 
     own = joined[start..start + ring.size]
-    welded.push(weld_ring(own, corners, tree, tolerance))
+    welded.push(weld_ring(ring, own, corners))
     start += ring.size
   }
 
   welded
 }
 
-// The ring's corners have been joined already. `tree` has all of the map's corners.
-fn weld_ring(ring: [Point], corners: [Point], tree: BoundsTree, tolerance: F64) -> List<Point> {
+// `ring` has what each corner of `given` has become.
+fn weld_ring(given: [Point], ring: [Point], corners: Corners) -> List<Point> {
   claim passes_through(result, without_repeats(ring, ring.size))
   claim every point in result {
-    any corner in ring + corners { identical(point, corner) }
+    any corner in ring + corners.joined { identical(point, corner) }
   }
 
+  given_edges = edges_of(given)
   var points = List<Point>()
   for done, edge in edges_of(ring) {
     // Gaining corners never loses or reorders the ring's own.
     invariant passes_through(points, without_repeats(ring, done))
 
     if edge.from == edge.to { continue }
-    nearby = tree.overlapping(Bounds.of_segment(edge).grown(tolerance)).map(i => corners[i])
-    gained = corners_along(edge, nearby, tolerance)
+    gained = corners.along(edge, given_edges[done])
     proof subsequence.joined(points, without_repeats(ring, done), [edge.from] + gained, [edge.from])
     points.push(edge.from)
     points.append(gained)
@@ -56,19 +72,15 @@ pub fn edges_of(ring: [Point]) -> List<Segment> {
   List.filled_by(ring.size, i => Segment { from: ring[i], to: ring[(i + 1) % ring.size] })
 }
 
-// Returns the distinct corners, and then the corner that each point has become.
-fn join_corners(points: [Point], tolerance: F64) -> (List<Point>, List<Point>) {
-  claim every corner in result.0 { is_given(corner, points) }
-  claim are_joined(result.1, points, points, tolerance)
+// Returns the corner that each point has become.
+fn join_corners(points: [Point], tree: BoundsTree, tolerance: F64) -> List<Point> {
+  claim are_joined(result, points, points, tolerance)
 
-  tree = BoundsTree(points.map(Bounds.of_point))
-  var corners = List<Point>()
   var joined = points.map(normalized)
   var choices = List.filled(points.size, Choices.zero)
   for i, point in points {
     if choices[i] is not :zero { continue }
     corner = normalized(point)
-    corners.push(corner)
     for near in tree.overlapping(Bounds.of_point(corner).grown(tolerance)) {
       if not is_within(corner, points[near], tolerance) { continue }
       joined[near] = corner
@@ -87,7 +99,7 @@ fn join_corners(points: [Point], tolerance: F64) -> (List<Point>, List<Point>) {
     choices[i] = :one
   }
 
-  (corners, joined)
+  joined
 }
 
 // Adding 0 turns -0 into 0, so that equal corners have the same bits.
@@ -105,25 +117,90 @@ fn is_within(corner: Point, point: Point, tolerance: F64) -> Bool {
   distance(corner, point) <= tolerance
 }
 
-// Returns the candidates that lie along the edge, in order from its start.
-fn corners_along(edge: Segment, candidates: [Point], tolerance: F64) -> List<Point> {
-  claim every point in result {
-    any corner in candidates { identical(point, corner) }
+// Returns the corners that an edge gains, in order from its start. `given` is where the edge was
+// before its ends were joined.
+fn Corners.along(self, edge: Segment, given: Segment) -> List<Point> {
+  claim every point in result { @has(point) }
+
+  // Cutting the edge at the corners that it touched gives its neighbors the very same pieces, so
+  // they can't disagree about which other corners are in range.
+  var found = List<Point>(), from = edge.from
+  for to in @touching(edge, given) {
+    found.append(@near(Segment { from, to }))
+    found.push(to)
+    from = to
   }
 
-  // Neighbors run along an edge in opposite directions, and rounding mustn't make them disagree.
-  is_forward = precedes(edge.from, edge.to)
-  forward = if is_forward { edge } else { edge.reversed() }
-  along = direction(forward.from, forward.to)
-  var found = candidates.filter(corner => is_along(forward, corner, tolerance))
-  found.sort_by(corner => ((corner - forward.from).dot(along), corner.x, corner.y))
-  if not is_forward { found.reverse() }
-  found
+  found + @near(Segment { from, to: edge.to })
+}
+
+fn Corners.find_touches(edit self, rings: [List<Point>]) {
+  var start = 0
+  for ring in rings {
+    edges = edges_of(@joined[start..start + ring.size])
+    for i, given in edges_of(ring) {
+      for position in @passed_by(edges[i], given, @tolerance * touching_share) {
+        @touches_an_edge[position] = true
+      }
+    }
+
+    start += ring.size
+  }
+}
+
+// Joining can pull these as much as twice the tolerance from the edge. They include any that only
+// touch a neighbor's copy of the edge, which may be as far off again.
+fn Corners.touching(self, edge: Segment, given: Segment) -> List<Point> {
+  claim every point in result { @has(point) }
+
+  found = @passed_by(edge, given, 2.0 * @tolerance * touching_share)
+  in_order(edge, found.filter(i => @touches_an_edge[i]).map(i => @joined[i]))
+}
+
+// Returns the positions of the corners beside an edge that were in range of it before joining.
+fn Corners.passed_by(self, edge: Segment, given: Segment, range: F64) -> List<Size> {
+  @tree.overlapping(Bounds.of_segment(given).grown(range))
+    .filter(i => is_beside(edge, @joined[i]) and is_along(given, @given[i], range))
+}
+
+fn Corners.near(self, edge: Segment) -> List<Point> {
+  claim every point in result { @has(point) }
+
+  found = @tree.overlapping(Bounds.of_segment(edge).grown(@tolerance))
+    .filter(i => is_along(edge, @joined[i], @tolerance))
+  in_order(edge, found.map(i => @joined[i]))
+}
+
+// Returns each of the corners once, in order from the edge's start.
+fn in_order(edge: Segment, take corners: List<Point>) -> List<Point> {
+  claim every point in result {
+    any corner in old corners { identical(point, corner) }
+  }
+
+  forward = eastward(edge)
+  heading = direction(forward.from, forward.to)
+  corners.sort_by(corner => ((corner - forward.from).dot(heading), corner.x, corner.y))
+  corners.dedup()
+  if forward != edge { corners.reverse() }
+  corners
+}
+
+// Neighbors run along an edge in opposite directions, and rounding mustn't make them disagree.
+fn eastward(edge: Segment) -> Segment {
+  if precedes(edge.from, edge.to) { edge } else { edge.reversed() }
+}
+
+fn is_beside(edge: Segment, corner: Point) -> Bool {
+  not edge.ends_at(corner) and not edge.ends_at(eastward(edge).nearest_to(corner))
 }
 
 fn is_along(edge: Segment, corner: Point, tolerance: F64) -> Bool {
   if edge.ends_at(corner) { return false }
-  edge.passes_through(corner) or distance(corner, edge.nearest_to(corner)) < tolerance
+  edge.passes_through(corner) or distance(corner, eastward(edge).nearest_to(corner)) < tolerance
+}
+
+spec fn Corners.has(self, point: Point) -> Bool {
+  any corner in @joined { identical(point, corner) }
 }
 
 // Says whether a ring has only the map's own corners, and passes in order through each corner of

@@ -59,6 +59,21 @@ test "the tolerance is a distance, from a corner or from an edge" {
   expect welded[1][0] == if is_near { large[0] } else { off_corner }
 }
 
+test "a third corner is gained by both rings or neither, though only one ring's edge is moved" {
+  straight = ring([(20.0, 20.0), (0.0, 0.0), (40.0, 0.0)])
+  bent = ring([(20.0, -20.0), (0.0, 0.0), (20.0, 0.0), (40.0, 0.0)])
+  welded = weld([ring([(20.0, -0.8)]), ring([(10.0, 0.8)]), straight, bent], 1.0)
+  expect welded[each(2, 3)][1..] == ring([(0.0, 0.0), (20.0, -0.8), (40.0, 0.0)])
+}
+
+test "a third corner is gained by both rings, though it only touches one ring's edge" {
+  magnets = [ring([(0.0, -0.9)]), ring([(40.0, -0.9)])]
+  upper = ring([(20.0, 20.0), (0.0, 0.05), (40.0, 0.05)])
+  lower = ring([(20.0, -20.0), (0.0, -0.05), (40.0, -0.05)])
+  welded = weld(magnets + [ring([(20.0, 0.15)]), upper, lower], 1.0)
+  expect welded[each(3, 4)][1..] == ring([(0.0, -0.9), (20.0, 0.15), (40.0, -0.9)])
+}
+
 fn random_offset(edit rng: random.Rng, length: F64) -> Point {
   angle = tau * rng.float()
   Point { x: angle.cos(), y: angle.sin() } * length
