@@ -68,6 +68,12 @@ test "neighbors stay sealed when joining corners pulls their edges apart" {
   expect common.map(border => border.points) == [ring([(500, -8), (1000, 0)])]
 }
 
+test "a sharp tip stays as it is, though a corner near it is in range of its other side" {
+  outline = ring([(0, 0), (1000, 0), (1000, 1000), (9, 9)])
+  map = roughen([Region { kind: 0, outline }], wild, tolerance: 10.0)
+  expect map.polygon(0, 0).outline == outline
+}
+
 // Here the errors are as wide as the tolerance, and that's up to a fifth of a cell. Welding can
 // then fold a ring or carry it past a landmark, and such a map must never be drawn.
 test "a tolerance that doesn't suit a map gives one that keeps the rules, or a refusal" {
