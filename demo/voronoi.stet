@@ -40,7 +40,7 @@ pub fn cells(columns: Size, rows: Size, seed: Int) -> List<Cell> {
 }
 
 // Returns the part of a convex polygon that's nearer to the site than to its rival.
-fn nearer_part(outline: [Point], site: Point, rival: Point) -> List<Point> {
+pub fn nearer_part(outline: [Point], site: Point, rival: Point) -> List<Point> {
   middle = (site + rival) * 0.5
   var kept = List<Point>()
   for i, from in outline {

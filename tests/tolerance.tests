@@ -2,6 +2,7 @@
 
 import random
 import rugged { Point, Polygon, Region, RoughMap, roughen }
+import ../demo/voronoi { nearer_part }
 import ./judge
 import ./rules { cell_map, expect_rules, moved, wild }
 import ./shapes { point, rectangle, ring }
@@ -28,8 +29,9 @@ fn expect_sealed(map: RoughMap, is_on_rim: fn(Point) -> Bool) {
   for (a, b) in judge.unshared_pieces(map.polygons(0)) { expect is_on_rim(a) and is_on_rim(b) }
 }
 
-fn expect_cells_are_mended(seed: Int, tolerance: F64) {
-  regions = shaken(cell_map(6, 6, seed), tolerance / 20.0, seed)
+// The regions fill a square of side 6.
+fn expect_mended(sealed: [Region<Int>], seed: Int, tolerance: F64) {
+  regions = shaken(sealed, tolerance / 20.0, seed)
   map = roughen(regions, wild, seed, tolerance)
   expect_sealed(map, p => max((p.x - 3.0).abs(), (p.y - 3.0).abs()) > 3.0 - 2.0 * tolerance)
   expect_corners_kept(regions, map.polygons(0), tolerance)
@@ -38,7 +40,29 @@ fn expect_cells_are_mended(seed: Int, tolerance: F64) {
 
 // Some of the cells' own edges are shorter than the wider tolerances.
 test "cells whose corners are well within the tolerance of each other are sealed" {
-  expect_cells_are_mended(each(0..10), each(1e-5, 0.03, 0.1))
+  seed = each(0..10)
+  expect_mended(cell_map(6, 6, seed), seed, each(1e-5, 0.03, 0.1))
+}
+
+// Cuts a square in two at a slant, and then each part, again and again. Each cut ends partway along
+// a neighbor's edge, and some end close to a sharp tip.
+fn field_map(seed: Int) -> List<Region<Int>> {
+  var rng = random.new(seed), fields: List<List<Point>> = [rectangle(0, 0, 6, 6)]
+  for round in 0..5 {
+    fields = fields.flat_map(field => {
+      middle = Point { x: field.sum(p => p.x), y: field.sum(p => p.y) } / F64(field.size)
+      slant = 1.2 * (rng.float() - 0.5)
+      across = if round % 2 == 0 { Point { x: 1.0, y: slant } } else { Point { x: slant, y: 1.0 } }
+      [across, -across].map(offset => nearer_part(field, middle + offset, middle - offset))
+    })
+  }
+
+  fields.map(outline => Region { kind: 0, outline })
+}
+
+test "fields with sharp tips, and corners partway along their edges, are sealed" {
+  seed = each(0..40)
+  expect_mended(field_map(seed), seed, each(0.003, 0.01, 0.03))
 }
 
 // Each brick's corners are partway along its neighbors' edges, and rounding takes them off those.
