@@ -10,6 +10,9 @@ import ./subsequence { passes_through }
 // more than the gaps that README.md says a tolerance is good for.
 const touching_share = 0.15
 
+// A corner that folds a ring tries each of these parts of the tolerance as its range, in turn.
+const shorter_shares = [0.5, 0.25, 0.0]
+
 // All of a map's corners. The tree and the other lists go by position in `given`.
 type Corners {
   given: [Point],
@@ -17,11 +20,16 @@ type Corners {
   joined: [Point],
   touches_an_edge: List<Bool>,
   tolerance: F64,
+  // For a corner that has folded a ring, this is how near an edge has to be to gain it.
+  shortened_ranges: Map<CornerKey, F64> = Map(),
 }
+
+type CornerKey = (u64, u64)
 
 // Returns the rings in the same order. A corner stays put unless it's within the tolerance of an
 // earlier one that did, and then it joins one that stays. An edge that passes that near to a corner
-// gains it. No ring has the same corner twice in a row, or ends with its first one.
+// gains it, unless that would fold a tip flat. No ring has the same corner twice in a row, or ends
+// with its first one.
 pub fn weld(rings: [List<Point>], tolerance: F64) -> List<List<Point>> {
   claim result.size == rings.size
   claim every i, ring in result { is_welded(ring, rings[i], points_of(rings), tolerance) }
@@ -32,12 +40,31 @@ pub fn weld(rings: [List<Point>], tolerance: F64) -> List<List<Point>> {
   touches_an_edge = List.filled(points.size, false)
   var corners = Corners { given: points, tree, joined, touches_an_edge, tolerance }
   corners.find_touches(rings)
+  var welded = weld_rings(rings, corners)
+  for share in shorter_shares {
+    folded = welded.flat_map(ring => folded_corners(ring))
+    if folded.is_empty() { break }
+    for corner in folded { corners.shortened_ranges[key_of(corner)] = tolerance * share }
+    welded = weld_rings(rings, corners)
+  }
+
+  welded
+}
+
+fn weld_rings(rings: [List<Point>], corners: Corners) -> List<List<Point>> {
+  spec points = points_of(rings)
+
+  proved require are_joined(corners.joined, points, points, corners.tolerance)
+
+  claim result.size == rings.size
+  claim every i, ring in result { is_welded(ring, rings[i], points, corners.tolerance) }
+
   var welded = List<List<Point>>(), start = 0
   for done, ring in rings {
     invariant welded.size == done and start == points_of(rings[..done]).size
-    invariant every i, earlier in welded { is_welded(earlier, rings[i], points, tolerance) }
+    invariant every i, earlier in welded { is_welded(earlier, rings[i], points, corners.tolerance) }
 
-    own = joined[start..start + ring.size]
+    own = corners.joined[start..start + ring.size]
     welded.push(weld_ring(ring, own, corners))
     start += ring.size
   }
@@ -167,8 +194,29 @@ fn Corners.near(self, edge: Segment) -> List<Point> {
   claim every point in result { @has(point) }
 
   found = @tree.overlapping(Bounds.of_segment(edge).grown(@tolerance))
-    .filter(i => is_along(edge, @joined[i], @tolerance))
+    .filter(i => is_along(edge, @joined[i], @range_of(@joined[i])))
   in_order(edge, found.map(i => @joined[i]))
+}
+
+fn Corners.range_of(self, corner: Point) -> F64 {
+  @shortened_ranges.get(key_of(corner)) else @tolerance
+}
+
+fn key_of(corner: Point) -> CornerKey { (corner.x.bits(), corner.y.bits()) }
+
+// Returns the corners that a ring passes on its way to a tip, and again on the way straight back.
+// A sharp tip is folded flat like that when one of its sides gains the other's corners.
+fn folded_corners(ring: [Point]) -> List<Point> {
+  var folded = List<Point>()
+  for tip in 0..ring.size {
+    for steps in 1..ring.size.ceil_div(2) {
+      corner = ring[(tip + steps) % ring.size]
+      if corner != ring[(tip - steps).floor_mod(ring.size)] { break }
+      folded.push(corner)
+    }
+  }
+
+  folded
 }
 
 // Returns each of the corners once, in order from the edge's start.

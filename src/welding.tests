@@ -74,6 +74,18 @@ test "a third corner is gained by both rings, though it only touches one ring's 
   expect welded[each(3, 4)][1..] == ring([(0.0, -0.9), (20.0, 0.15), (40.0, -0.9)])
 }
 
+test "the two sides of a slit still gain each other's corners" {
+  given = ring([
+    (0.0, 0.0),
+    (10.0, each(-0.1, 0.1)),
+    (20.0, 0.0),
+    (0.0, 0.0),
+    (50.0, -50.0),
+    (50.0, 50.0),
+  ])
+  expect weld([given], 1.0) == [given[..3] + [given[1]] + given[3..]]
+}
+
 fn random_offset(edit rng: random.Rng, length: F64) -> Point {
   angle = tau * rng.float()
   Point { x: angle.cos(), y: angle.sin() } * length
