@@ -96,6 +96,11 @@ test "a tolerance closes a gap that's wider than a rounding error" {
   ) fails :bad_tolerance
 }
 
+test "a gap that's exactly the tolerance is closed partway along an edge too" {
+  regions = [land(rectangle(0, 0, 100, 100)), land(rectangle(101, 0, 200, 60))]
+  expect roughen(regions, wild, tolerance: 1.0).borders(0).any(border => border.neighbor == 1)
+}
+
 test "the default tolerance is 1e-12 of the largest coordinate" {
   (gap, is_closed) = each((0.9e-9, true), (1.1e-9, false))
   west = rectangle(0, 0, 1, 1)
