@@ -84,6 +84,19 @@ test "a slanted brick wall that was stored as 32-bit floats is sealed" {
   expect_rules(regions, map, 3)
 }
 
+test "neighbors meet exactly when they're within the tolerance, at a corner or along an edge" {
+  (gap, tolerance) = (each(-3..=3), F64(each(0..=3)))
+  west = rectangle(0, 0, 100, 100)
+  east = rectangle(100 + gap, each(-30, 0, 30), 200, each(70, 100, 130))
+  regions = [west, east].map(outline => Region { kind: 0, outline })
+  if F64(gap) < -tolerance {
+    expect roughen(regions, wild, 0, tolerance) fails :overlap(0, 1, _)
+  } else {
+    borders = roughen(regions, wild, 0, tolerance).borders(0)
+    expect borders.any(border => border.neighbor == 1) == (F64(gap) <= tolerance)
+  }
+}
+
 test "neighbors stay sealed when joining corners pulls their edges apart" {
   north = ring([(0, 8), (0, 0), (1000, 0), (1000, 500)])
   south = ring([(500, -8), (1000, -500), (1000, 0), (500, 0)])
