@@ -244,7 +244,10 @@ fn is_beside(edge: Segment, corner: Point) -> Bool {
 
 fn is_along(edge: Segment, corner: Point, tolerance: F64) -> Bool {
   if edge.ends_at(corner) { return false }
-  edge.passes_through(corner) or distance(corner, eastward(edge).nearest_to(corner)) < tolerance
+  if edge.passes_through(corner) { return true }
+
+  // A distance can be rounded to 0, so only the exact test will do for a tolerance of 0.
+  tolerance > 0.0 and is_within(corner, eastward(edge).nearest_to(corner), tolerance)
 }
 
 spec fn Corners.has(self, point: Point) -> Bool {
