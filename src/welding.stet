@@ -213,6 +213,9 @@ fn folded_corners(ring: [Point]) -> List<Point> {
       corner = ring[(tip + steps) % ring.size]
       if corner != ring[(tip - steps).floor_mod(ring.size)] { break }
       folded.push(corner)
+
+      // Going on past the next tip would cost the square of a zigzag's size.
+      if ring[(tip + steps + 1) % ring.size] == ring[(tip + steps - 1) % ring.size] { break }
     }
   }
 
