@@ -153,6 +153,8 @@ fn Corners.along(self, edge: Segment, given: Segment) -> List<Point> {
   // they can't disagree about which other corners are in range.
   var found = List<Point>(), from = edge.from
   for to in @touching(edge, given) {
+    invariant every point in found { @has(point) }
+
     found.append(@near(Segment { from, to }))
     found.push(to)
     from = to
