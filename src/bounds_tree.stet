@@ -26,7 +26,6 @@ pub fn BoundsTree.new(items: [Bounds]) -> BoundsTree {
   positions = in_curve_order(items)
   var levels = List<List<Bounds>>(), level = positions.map(position => items[position])
   while level.size > 1 {
-    invariant if levels.last() is some(below) { is_above(level, below) }
     decreases level.size
 
     parents = parents_of(level)

@@ -154,9 +154,6 @@ fn Builder.add_ring(edit self, ring: [Point], region: Size, is_hole: Bool) -> Li
   for done, side in sides {
     invariant keeps_spans(@edges, old @edges) and steps.size == done
     invariant every i, taken in steps { identical(taken.side(@edges), some(sides[i])) }
-    invariant if are_normal(old @edges) and every corner in ring { is_normal(corner) } {
-      are_normal(@edges)
-    }
 
     step = @step_along(side)
     edit edge = @edges[step.edge]

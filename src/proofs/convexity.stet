@@ -104,6 +104,7 @@ proof fn zero_is_on_left(from: Offset, to: Offset, a: Offset, b: Offset) {
 
   claim cross(from, to) > 0 or (cross(from, to) == 0 and (a.is_zero() or b.is_zero()))
 
+  // The turn to zero is a weighted mean of the turns to the segment's ends.
   prove (b.x - a.x) * cross(from, to) == b.x * to_a - a.x * to_b + (to.x - from.x) * cross(a, b)
 
   // For an upright segment, the weights have to come from y.
