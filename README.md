@@ -38,15 +38,15 @@ fn main() {
 | `map.borders(depth)` | Each edge once, as a line, with the regions on its sides. |
 
 - **Regions** can be any shape, and their rings can run either way. A region around an island needs a ring in `holes` for it.
-- **Neighbors needn't list the same corners.** A corner partway along a neighbor's edge is added to that edge. Corners that miss each other or an edge by a rounding error are taken to meet. For a rougher source, such as 32-bit floats, pass a `tolerance` in your map's units. Make it about ten times the gaps that it has to close, and much smaller than a region. No corner moves further than that. Any gap that's left is treated as outside the map.
+- **Neighbors needn't list the same corners.** A corner partway along a neighbor's edge is added to that edge. Corners that miss each other or an edge by a rounding error are taken to meet. For a rougher source, such as 32-bit floats, pass a `tolerance` in your map's units. Make it about ten times the gaps that it has to close, and much shorter than most of your edges. No corner moves further than the tolerance. Any gap that's left is treated as outside the map.
 - **Depth** 0 is straight, and each further depth bends every piece in two. So a rough edge has 2^depth pieces, and 4 to 8 suits most pictures. Finer outlines pass through all the points of coarser ones, so you can zoom without the coast jumping.
 
 To see it draw an island, build the demo with `stet build demo/main.stet -o tmp/demo`, and run `tmp/demo > island.svg`. `tmp/demo 0` draws the plain polygons, and `tmp/demo 6 42` another island in more detail.
 
 ## How it works
-Each edge gets a corridor: a rectangle around it, less what's beyond a fence between it and each nearby edge or landmark. The edge bends at a point in its corridor, and each half gets a smaller corridor, fenced off from the other half. A piece drops the fences that it can no longer need, so the wandering only narrows where something is close. Which side of a line a point is on is decided exactly, so rounding can't make borders cross.
+Each edge gets a corridor: a rectangle around it, less what's beyond a fence between it and each nearby edge or landmark. The edge bends at a point in its corridor, and each half gets a smaller corridor, fenced off from the other half. A piece drops a fence once it's out of reach of what's beyond it. So an edge only narrows beside a landmark or a short edge, but a long, rough edge that comes close at one spot can hold it back all the way along. Which side of a line a point is on is decided exactly, so rounding can't make borders cross.
 
-A map of 100,000 regions takes about a second to check, and 4 more to draw at depth 4, which is 10 million points. Edges that are all within reach of each other cost the square of their number: 2,000 long, thin stripes take 10 seconds.
+A map of 100,000 regions takes under 2 seconds to check, and 4 more to draw at depth 4, which is 10 million points. Edges that are all within reach of each other cost the square of their number: 2,000 long, thin stripes take 10 seconds.
 
 ## What's proved
 These hold at every depth, for every call that returns. The claims are in promises.stet and rugged.stet. They're about the whole of each line, in exact arithmetic, and not only its points.
@@ -63,9 +63,10 @@ Bends and fences are proposed in rounded arithmetic, and each is checked as it's
 
 ## What's only tested
 - That good maps are accepted, and that their borders do wander. The proofs would also hold of a package that refused every map, or left it straight.
-- That overlapping regions are refused, and the reason that each refusal gives. It's proved that no map with crossing edges is accepted, but not that none has one region lying inside another.
+- That overlapping regions and twisted rings are refused, and the reason that each refusal gives. It's proved that no map with crossing edges is accepted, but not that none has one region lying inside another.
 - That regions never come to overlap in that way either, as they would if a coast swallowed an islet whole.
-- That a tolerance closes the gaps between neighbors. It's tried on maps of shaken cells, with tolerances up to a tenth of a cell, and on a wall of bricks in 32-bit floats. One that's barely wider than the gaps can leave a sliver open, or have a good map refused.
+- That each edge gets the roughness for its two kinds, and that `borders` names the right regions for it.
+- That a tolerance closes the gaps between neighbors, and opens none. It's tried on maps of shaken cells and sharp-tipped fields, on borders whose corners are pulled in every direction, and on a wall of bricks in 32-bit floats. One that's barely wider than the gaps can leave a sliver open, or have a good map refused. A good map can also be refused where several different corners are about a tolerance apart, or a tip is narrower than a third of the tolerance.
 - That a seed draws the same outlines from one version to the next. tests/pinned.tests has some, to the last bit.
 
 The tests also try the proved rules with separate, exact geometry, on maps with slivers, thin wedges, islands, landmarks a billionth of an edge from a border, and floats down to their last bit.

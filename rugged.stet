@@ -61,7 +61,8 @@ pub type RoughMap { network: Network, survey: Survey }
 //
 // Corners that are within `tolerance` of each other or of an edge are taken to meet there, but none
 // moves further than that. By default, it only covers rounding errors. For a rougher map, make it
-// about ten times the gaps that it has to close.
+// about ten times the gaps that it has to close. The two sides of a sharp tip or notch are left
+// apart, unless they're much closer than the tolerance.
 pub fn roughen<Kind: Copy>(
   regions: [Region<Kind>],
   roughness: fn(Kind, Kind?) -> F64,

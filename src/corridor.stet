@@ -6,7 +6,7 @@
 //
 // A fence stands between the edge and one obstacle, which stays within a rectangle of its own. A
 // piece of the edge drops the fence once the two rectangles no longer overlap. So the wandering
-// narrows beside a landmark or in a strait, and not along the whole edge.
+// narrows beside a small obstacle, and not along the whole edge.
 
 part proofs/pieces
 
