@@ -7,14 +7,14 @@
 part of rugged
 
 // If two sides of the straight polygons have more than an end in common, they're the same edge. So
-// at any depth they have exactly the same points.
-internal proof fn neighbors_share_points(map: RoughMap, a: Step, b: Step, depth: Size, spot: Spot) {
+// in any view they have exactly the same points.
+internal proof fn neighbors_share_points(map: RoughMap, a: Step, b: Step, view: View, spot: Spot) {
   require estimates_are_right()
 
   claim if a.side(map.network.edges) is some(one)
       and b.side(map.network.edges) is some(other)
       and spot.is_collision_of(one, other) {
-    (ours, theirs) = (map.stretch(a, depth) + [one.to], map.stretch(b, depth) + [other.to])
+    (ours, theirs) = (map.stretch(a, view) + [one.to], map.stretch(b, view) + [other.to])
     a.edge == b.edge and (identical(ours, theirs) or identical(ours, theirs.reversed()))
   }
 
@@ -46,8 +46,10 @@ internal proof fn borders_never_cross(
   }
 
   if one < map.network.edges.size {
-    edge_stays_simple(map.survey, one, depth, spot)
-    if other < one { edges_stay_apart(map.survey, other, one, depth, spot) }
+    edge_stays_simple(map.survey, one, View { depth }, spot)
+    if other < one {
+      edges_stay_apart(map.survey, other, one, View { depth }, spot)
+    }
   }
 }
 
@@ -61,7 +63,7 @@ internal proof fn polygons_follow_borders(map: RoughMap, region: Size, depth: Si
     }
   }
 
-  polygon_is_walked(map, region, depth, spot)
+  polygon_is_walked(map, region, View { depth }, spot)
 }
 
 // At any depth, a landmark is on no region's border, and is inside just the regions that it's
@@ -75,8 +77,8 @@ internal proof fn landmarks_stay_inside(map: RoughMap, landmark: Point, region: 
     not is_on_rim(spot, rough) and is_inside(spot, rough) == is_inside(spot, straight)
   }
 
-  borders_avoid_landmark(map, landmark, depth)
-  polygon_is_walked(map, region, depth, Spot.at(landmark))
+  borders_avoid_landmark(map, landmark, View { depth })
+  polygon_is_walked(map, region, View { depth }, Spot.at(landmark))
 }
 
 // So what's proved of `polygon` holds of `polygons` too.

@@ -19,6 +19,7 @@ import ./src/spot {
 }
 import ./src/subsequence { backward, joined, passes_through }
 import ./src/survey { RoughEdge, Survey, edge_avoids_landmark, edge_stays_simple, edges_stay_apart }
+import ./src/view { View, plain }
 import ./src/welding { points_of }
 
 pub type Point = plane.Point
@@ -106,20 +107,22 @@ pub fn roughen<Kind: Copy>(
 // the same corner and runs the same way as it was given, and doesn't repeat its first point.
 pub fn RoughMap.polygons(self, depth: Size) -> List<Polygon> {
   claim result.size == @region_count()
-  claim every region, polygon in result { @is_drawn(polygon, @network.boundaries[region], depth) }
+  claim every region, polygon in result {
+    @is_drawn(polygon, @network.boundaries[region], View { depth })
+  }
 
-  // Most edges are in two rings, and this saves bending them twice.
-  cache = List.filled_by(@network.edges.size, edge => @survey.bends(edge, depth))
-  @network.boundaries.map(boundary => @trace(boundary, depth, cache))
+  view = View { depth }
+  cache = @all_bends(view)
+  @network.boundaries.map(boundary => @trace(boundary, view, cache))
 }
 
 // Returns the same as `polygons(depth)[region]`, but only does the work for that region.
 pub fn RoughMap.polygon(self, region: Size, depth: Size) -> Polygon {
   require region < @region_count()
 
-  claim @is_drawn(result, @network.boundaries[region], depth)
+  claim @is_drawn(result, @network.boundaries[region], View { depth })
 
-  @trace(@network.boundaries[region], depth, cache: [])
+  @trace(@network.boundaries[region], View { depth }, cache: [])
 }
 
 pub fn RoughMap.region_count(self) -> Size { @network.boundaries.size }
@@ -127,41 +130,47 @@ pub fn RoughMap.region_count(self) -> Size { @network.boundaries.size }
 // Returns each edge once, for drawing coasts and frontiers as lines.
 pub fn RoughMap.borders(self, depth: Size) -> List<Border> {
   claim result.size == @network.edges.size
-  claim every i, border in result {
-    identical(
-      border.points,
-      @stretch(Step { edge: i, is_forward: true }, depth) + [@network.edges[i].span.to],
-    )
-  }
+  claim every edge, border in result { identical(border.points, @line(edge, View { depth })) }
 
-  List.filled_by(@network.edges.size, i => {
-    edge = @network.edges[i]
-    points = [edge.span.from] + @survey.bends(i, depth) + [edge.span.to]
-    Border { region: edge.region(), neighbor: edge.neighbor(), points }
-  })
+  List.filled_by(@network.edges.size, edge => @border(edge, View { depth }))
+}
+
+fn RoughMap.border(self, position: Size, view: View) -> Border {
+  claim identical(result.points, @line(position, view))
+
+  edge = @network.edges[position]
+  points = [edge.span.from] + @survey.bends(position, view) + [edge.span.to]
+  Border { region: edge.region(), neighbor: edge.neighbor(), points }
+}
+
+// Most edges are in two rings, and this saves bending them twice.
+fn RoughMap.all_bends(self, view: View) -> List<List<Point>> {
+  claim @is_cache(result, view)
+
+  List.filled_by(@network.edges.size, edge => @survey.bends(edge, view))
 }
 
 // `cache` has every edge's bends, or else is empty.
-fn RoughMap.trace(self, boundary: Boundary, depth: Size, cache: [List<Point>]) -> Polygon {
-  proved require @is_cache(cache, depth)
+fn RoughMap.trace(self, boundary: Boundary, view: View, cache: [List<Point>]) -> Polygon {
+  proved require @is_cache(cache, view)
 
-  claim @is_drawn(result, boundary, depth)
+  claim @is_drawn(result, boundary, view)
 
   Polygon {
-    outline: @walk(boundary.outline, depth, cache),
-    holes: boundary.holes.map(hole => @walk(hole, depth, cache)),
+    outline: @walk(boundary.outline, view, cache),
+    holes: boundary.holes.map(hole => @walk(hole, view, cache)),
   }
 }
 
-fn RoughMap.walk(self, steps: [Step], depth: Size, cache: [List<Point>]) -> List<Point> {
-  proved require @is_cache(cache, depth)
+fn RoughMap.walk(self, steps: [Step], view: View, cache: [List<Point>]) -> List<Point> {
+  proved require @is_cache(cache, view)
 
-  claim identical(result, @ring(steps, depth))
+  claim identical(result, @ring(steps, view))
 
   var points = List<Point>()
   for step in steps {
     span = @network.edges[step.edge].span
-    bends = if cache.is_empty() { @survey.bends(step.edge, depth) } else { cache[step.edge] }
+    bends = if cache.is_empty() { @survey.bends(step.edge, view) } else { cache[step.edge] }
     points.push(if step.is_forward { span.from } else { span.to })
     points.append(if step.is_forward { bends } else { bends.reversed() })
   }
@@ -249,27 +258,33 @@ spec fn keeps_corners<Kind>(polygons: [Polygon], regions: [Region<Kind>], tolera
 
 // What one step adds to a ring: the corner that it leaves, and then its edge's bends. Neighbors
 // step along the same edge, so they get the same points.
-spec fn RoughMap.stretch(self, step: Step, depth: Size) -> [Point] {
+spec fn RoughMap.stretch(self, step: Step, view: View) -> [Point] {
   edge = @network.edges.get(step.edge) else return []
-  bends = @survey.bends_at(step.edge, depth)
+  bends = @survey.bends_at(step.edge, view)
   if step.is_forward { [edge.span.from] + bends } else { [edge.span.to] + bends.reversed() }
 }
 
-spec fn RoughMap.ring(self, steps: [Step], depth: Size) -> [Point] {
+// An edge's points, from corner to corner.
+spec fn RoughMap.line(self, position: Size, view: View) -> [Point] {
+  edge = @network.edges.get(position) else return []
+  @stretch(Step { edge: position, is_forward: true }, view) + [edge.span.to]
+}
+
+spec fn RoughMap.ring(self, steps: [Step], view: View) -> [Point] {
   decreases steps.size
 
   last = steps.last() else return []
-  @ring(steps[..steps.size - 1], depth) + @stretch(last, depth)
+  @ring(steps[..steps.size - 1], view) + @stretch(last, view)
 }
 
-spec fn RoughMap.is_drawn(self, polygon: Polygon, boundary: Boundary, depth: Size) -> Bool {
-  identical(polygon.outline, @ring(boundary.outline, depth))
+spec fn RoughMap.is_drawn(self, polygon: Polygon, boundary: Boundary, view: View) -> Bool {
+  identical(polygon.outline, @ring(boundary.outline, view))
     and polygon.holes.size == boundary.holes.size
-    and every i, hole in polygon.holes { identical(hole, @ring(boundary.holes[i], depth)) }
+    and every i, hole in polygon.holes { identical(hole, @ring(boundary.holes[i], view)) }
 }
 
-spec fn RoughMap.is_cache(self, cache: [List<Point>], depth: Size) -> Bool {
-  every edge, bends in cache { identical(bends, @survey.bends_at(edge, depth)) }
+spec fn RoughMap.is_cache(self, cache: [List<Point>], view: View) -> Bool {
+  every edge, bends in cache { identical(bends, @survey.bends_at(edge, view)) }
 }
 
 // A finer polygon passes through all the points of a coarser one, in the same order.
@@ -284,11 +299,7 @@ pub proof fn finer_keeps_coarser(map: RoughMap, region: Size, coarse: Size, fine
     if map.polygons(coarse) returns coarser { is_refinement(finer[region], coarser[region]) }
   }
 
-  boundary = map.network.boundaries[region]
-  ring_is_kept(map, boundary.outline, coarse, fine)
-  prove every hole in boundary.holes {
-    passes_through(map.ring(hole, fine), map.ring(hole, coarse))
-  }
+  rings_are_kept(map, map.network.boundaries[region], View { depth: coarse }, View { depth: fine })
 }
 
 pub spec fn is_refinement(fine: Polygon, coarse: Polygon) -> Bool {

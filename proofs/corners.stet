@@ -6,11 +6,11 @@ proof fn depth_zero_is_welded(map: RoughMap) {
   claim if map.polygons(0) returns straight { identical(straight, map.network.shapes) }
 
   prove every i, shape in map.network.shapes {
-    map.is_drawn(shape, map.network.boundaries[i], 0)
+    map.is_drawn(shape, map.network.boundaries[i], plain)
   } by {
     boundary = map.network.boundaries[i]
     ring_is_straight(map, boundary.outline, shape.outline)
-    prove every j, hole in shape.holes { identical(hole, map.ring(boundary.holes[j], 0)) } by {
+    prove every j, hole in shape.holes { identical(hole, map.ring(boundary.holes[j], plain)) } by {
       ring_is_straight(map, boundary.holes[j], hole)
     }
   }
@@ -22,7 +22,7 @@ proof fn ring_is_straight(map: RoughMap, steps: [Step], corners: [Point]) {
     step.side(map.network.edges) is some(side) and identical(side.from, corners[i])
   }
 
-  claim identical(map.ring(steps, 0), corners)
+  claim identical(map.ring(steps, plain), corners)
   decreases steps.size
 
   if steps.size > 0 {

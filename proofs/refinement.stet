@@ -2,8 +2,21 @@
 
 part of rugged
 
-proof fn ring_is_kept(map: RoughMap, steps: [Step], coarse: Size, fine: Size) {
-  require coarse <= fine
+proof fn rings_are_kept(map: RoughMap, boundary: Boundary, coarse: View, fine: View) {
+  require fine.refines(coarse)
+
+  claim passes_through(map.ring(boundary.outline, fine), map.ring(boundary.outline, coarse))
+  claim every hole in boundary.holes {
+    passes_through(map.ring(hole, fine), map.ring(hole, coarse))
+  } by {
+    ring_is_kept(map, hole, coarse, fine)
+  }
+
+  ring_is_kept(map, boundary.outline, coarse, fine)
+}
+
+proof fn ring_is_kept(map: RoughMap, steps: [Step], coarse: View, fine: View) {
+  require fine.refines(coarse)
 
   claim passes_through(map.ring(steps, fine), map.ring(steps, coarse))
   decreases steps.size
@@ -21,8 +34,8 @@ proof fn ring_is_kept(map: RoughMap, steps: [Step], coarse: Size, fine: Size) {
   }
 }
 
-proof fn stretch_is_kept(map: RoughMap, step: Step, coarse: Size, fine: Size) {
-  require coarse <= fine
+proof fn stretch_is_kept(map: RoughMap, step: Step, coarse: View, fine: View) {
+  require fine.refines(coarse)
 
   claim passes_through(map.stretch(step, fine), map.stretch(step, coarse))
 

@@ -19,6 +19,7 @@ import ./spot {
   stays_in_bounds, stays_on_left, sweeps_in_bounds, sweeps_on_left,
 }
 import ./subsequence { joined, passes_through }
+import ./view { View }
 
 // These are fractions of a piece's length. At a roughness of 1, a bend may be `max_offset` to one
 // side, and it and all the later ones stay within `max_reach`.
@@ -132,14 +133,14 @@ spec fn Corridor.shares(self, fence: Fence, other: Corridor) -> Bool {
 }
 
 // The span's ends, with the bends between them.
-pub spec fn Corridor.path(self, depth: Int) -> [Point] {
+pub spec fn Corridor.path(self, view: View) -> [Point] {
   opaque
 
   claim result.size >= 2
     and identical(result[0], @span.from)
     and identical(result[result.size - 1], @span.to)
 
-  [@span.from] + bends_of(self, depth) + [@span.to]
+  [@span.from] + bends_of(self, view) + [@span.to]
 }
 
 // Two corridors with a fence between them only meet where their spans share an end.
@@ -151,17 +152,17 @@ pub proof fn fence_parts(a: Corridor, b: Corridor, spot: Spot) {
   }
 }
 
-// At any depth, the whole of every piece is in the corridor.
-pub proof fn path_is_included(corridor: Corridor, depth: Size, spot: Spot) {
+// In any view, the whole of every piece is in the corridor.
+pub proof fn path_is_included(corridor: Corridor, view: View, spot: Spot) {
   require corridor.is_sound()
 
-  claim if spot.is_on_path(corridor.path(depth)) { corridor.includes(spot) }
-  decreases depth
+  claim if spot.is_on_path(corridor.path(view)) { corridor.includes(spot) }
+  decreases view.depth
 
-  path_splits(corridor, depth)
-  if depth > 0 and corridor.halves() is some((first, second)) {
-    path_is_included(first, depth - 1, spot)
-    path_is_included(second, depth - 1, spot)
+  path_splits(corridor, view)
+  if corridor.halves_in(view) is some((first, second)) {
+    path_is_included(first, view.halved(), spot)
+    path_is_included(second, view.halved(), spot)
     half_is_included(corridor, first, first.span.to, spot)
     half_is_included(corridor, second, first.span.to, spot)
   } else {
@@ -169,66 +170,66 @@ pub proof fn path_is_included(corridor: Corridor, depth: Size, spot: Spot) {
   }
 }
 
-// At any depth, an edge never crosses or touches itself.
-pub proof fn path_is_simple(corridor: Corridor, depth: Size, spot: Spot) {
+// In any view, an edge never crosses or touches itself.
+pub proof fn path_is_simple(corridor: Corridor, view: View, spot: Spot) {
   require corridor.is_sound()
 
-  claim spot.is_passed_at_most_once(corridor.path(depth))
-  decreases depth
+  claim spot.is_passed_at_most_once(corridor.path(view))
+  decreases view.depth
 
-  if depth > 0 and corridor.halves() is some((first, second)) {
-    path_is_simple(first, depth - 1, spot)
-    path_is_simple(second, depth - 1, spot)
-    path_is_included(first, depth - 1, spot)
+  if corridor.halves_in(view) is some((first, second)) {
+    path_is_simple(first, view.halved(), spot)
+    path_is_simple(second, view.halved(), spot)
+    path_is_included(first, view.halved(), spot)
 
     // The second half keeps to its corridor too, so the two can only meet at the bend.
-    path_is_included(second, depth - 1, spot)
+    path_is_included(second, view.halved(), spot)
     halves_meet_at_bend(corridor, first, second, spot)
-    once_on_joined_path(spot, first.path(depth - 1), second.path(depth - 1))
+    once_on_joined_path(spot, first.path(view.halved()), second.path(view.halved()))
   }
 }
 
-// At any depth, an edge passes a spot outside its corridor on the same side as when it was
+// In any view, an edge passes a spot outside its corridor on the same side as when it was
 // straight.
-pub proof fn path_keeps_its_side(corridor: Corridor, depth: Size, spot: Spot) {
+pub proof fn path_keeps_its_side(corridor: Corridor, view: View, spot: Spot) {
   require corridor.is_sound(), corridor.excludes(spot)
 
-  claim spot.crossings(corridor.path(depth)) == spot.crossing(corridor.span)
-  decreases depth
+  claim spot.crossings(corridor.path(view)) == spot.crossing(corridor.span)
+  decreases view.depth
 
-  path_splits(corridor, depth)
-  if depth > 0 and corridor.halves() is some((first, second)) {
+  path_splits(corridor, view)
+  if corridor.halves_in(view) is some((first, second)) {
     half_excludes(corridor, first, spot)
     half_excludes(corridor, second, spot)  // Each half keeps any fence that the spot still needs.
-    path_keeps_its_side(first, depth - 1, spot)
-    path_keeps_its_side(second, depth - 1, spot)
-    crossings_add_up(spot, first.path(depth - 1), second.path(depth - 1))
+    path_keeps_its_side(first, view.halved(), spot)
+    path_keeps_its_side(second, view.halved(), spot)
+    crossings_add_up(spot, first.path(view.halved()), second.path(view.halved()))
     excluded_is_not_swept(corridor, first.span.to, spot)
   }
 }
 
 // Returns the points between the span's ends, in order.
-pub fn Corridor.bends(self, depth: Size) -> List<Point> {
-  claim identical(result, bends_of(self, depth))
+pub fn Corridor.bends(self, view: View) -> List<Point> {
+  claim identical(result, bends_of(self, view))
   claim every point in result { @permits(point) }
 
   var points = List<Point>()
-  @add_bends(depth, edit points)
-  proof bends_are_permitted(self, depth)
+  @add_bends(view, edit points)
+  proof bends_are_permitted(self, view)
   points
 }
 
-fn Corridor.add_bends(self, depth: Size, edit points: List<Point>) {
-  claim identical(points, old points + bends_of(self, depth))
-  decreases depth
+fn Corridor.add_bends(self, view: View, edit points: List<Point>) {
+  claim identical(points, old points + bends_of(self, view))
+  decreases view.depth
 
-  if depth == 0 { return }
+  if view.depth == 0 { return }
   (first, second) = @halves() else return
 
   // allow(deep-input): The points double at each level, so memory runs out long before the stack.
-  first.add_bends(depth - 1, edit points)
+  first.add_bends(view.halved(), edit points)
   points.push(first.span.to)
-  second.add_bends(depth - 1, edit points)
+  second.add_bends(view.halved(), edit points)
 }
 
 // Returns none if the piece has no room to bend.
@@ -311,40 +312,44 @@ spec fn Corridor.is_within(self, outer: Corridor) -> Bool {
   }
 }
 
-pub spec fn bends_of(corridor: Corridor, depth: Int) -> [Point] {
-  decreases max(depth, 0)
-
-  if depth <= 0 { return [] }
-  (first, second) = corridor.halves() else return []
-  bends_of(first, depth - 1) + [first.span.to] + bends_of(second, depth - 1)
+// Returns none if the piece is left straight.
+spec fn Corridor.halves_in(self, view: View) -> (Corridor, Corridor)? {
+  if view.depth > 0 { @halves() } else { none }
 }
 
-proof fn bends_are_permitted(corridor: Corridor, depth: Size) {
-  claim every point in bends_of(corridor, depth) { corridor.permits(point) }
-  decreases depth
+pub spec fn bends_of(corridor: Corridor, view: View) -> [Point] {
+  decreases view.depth
 
-  if depth > 0 and corridor.halves() is some((first, second)) {
-    bends_are_permitted(first, depth - 1)
-    bends_are_permitted(second, depth - 1)
+  (first, second) = corridor.halves_in(view) else return []
+  bends_of(first, view.halved()) + [first.span.to] + bends_of(second, view.halved())
+}
+
+proof fn bends_are_permitted(corridor: Corridor, view: View) {
+  claim every point in bends_of(corridor, view) { corridor.permits(point) }
+  decreases view.depth
+
+  if corridor.halves_in(view) is some((first, second)) {
+    bends_are_permitted(first, view.halved())
+    bends_are_permitted(second, view.halved())
   }
 }
 
-pub proof fn bends_are_kept(corridor: Corridor, coarse: Size, fine: Size) {
-  require coarse <= fine
+pub proof fn bends_are_kept(corridor: Corridor, coarse: View, fine: View) {
+  require fine.refines(coarse)
 
   claim passes_through(bends_of(corridor, fine), bends_of(corridor, coarse))
-  decreases coarse
+  decreases coarse.depth
 
-  if coarse > 0 and corridor.halves() is some((first, second)) {
-    bends_are_kept(first, coarse - 1, fine - 1)
-    bends_are_kept(second, coarse - 1, fine - 1)
+  if corridor.halves_in(coarse) is some((first, second)) {
+    bends_are_kept(first, coarse.halved(), fine.halved())
+    bends_are_kept(second, coarse.halved(), fine.halved())
     bend = [first.span.to]
-    joined(bends_of(first, fine - 1), bends_of(first, coarse - 1), bend, bend)
+    joined(bends_of(first, fine.halved()), bends_of(first, coarse.halved()), bend, bend)
     joined(
-      bends_of(first, fine - 1) + bend,
-      bends_of(first, coarse - 1) + bend,
-      bends_of(second, fine - 1),
-      bends_of(second, coarse - 1),
+      bends_of(first, fine.halved()) + bend,
+      bends_of(first, coarse.halved()) + bend,
+      bends_of(second, fine.halved()),
+      bends_of(second, coarse.halved()),
     )
   }
 }

@@ -12,16 +12,16 @@ fn widest(points: [Point]) -> F64 { points.map(point => point.y.abs()).max() els
 
 test "each depth adds one point between each two of the last" (seed: Int) {
   corridor = Corridor(span, 1.0, seed, [])
-  expect corridor.bends(0).is_empty()
+  expect corridor.bends(View { depth: 0 }).is_empty()
   for depth in 0..5 {
-    (coarse, fine) = (corridor.bends(depth), corridor.bends(depth + 1))
+    (coarse, fine) = (corridor.bends(View { depth }), corridor.bends(View { depth: depth + 1 }))
     expect fine.size == 2 * coarse.size + 1
     for i, point in coarse { expect fine[2 * i + 1] == point }
   }
 }
 
 test "an edge stays within its reach, and never touches itself" (seed: Int) {
-  path = [span.from] + Corridor(span, 1.0, seed, []).bends(6) + [span.to]
+  path = [span.from] + Corridor(span, 1.0, seed, []).bends(View { depth: 6 }) + [span.to]
   expect path.all(point => reach(span, 1.0).has(point))
   pieces = List.filled_by(path.size - 1, i => Segment { from: path[i], to: path[i + 1] })
   for i, piece in pieces {
@@ -30,14 +30,14 @@ test "an edge stays within its reach, and never touches itself" (seed: Int) {
 }
 
 test "a rougher edge wanders further" (seed: Int) {
-  rough = Corridor(span, 0.8, seed, []).bends(5)
-  expect widest(rough) > 2.0 * widest(Corridor(span, 0.1, seed, []).bends(5))
+  rough = Corridor(span, 0.8, seed, []).bends(View { depth: 5 })
+  expect widest(rough) > 2.0 * widest(Corridor(span, 0.1, seed, []).bends(View { depth: 5 }))
 }
 
 test "an edge narrows to pass between two landmarks, and wanders freely away from them" {
   fences = [fence_for(Point { x: 30.0, y: 0.01 }), fence_for(Point { x: 30.0, y: -0.01 })]
   for seed in 0..20 {
-    points = Corridor(span, 1.0, seed, fences).bends(8)
+    points = Corridor(span, 1.0, seed, fences).bends(View { depth: 8 })
     expect points.size == 255
     after = points.find_where(point => point.x > 30.0) else panic("the edge ends at 100")
     expect widest(points[after - 1..after + 1]) < 0.01
@@ -49,7 +49,8 @@ test "bending stops when the floats run out, whatever the depth" {
   far = 1e15  // Floats are an eighth apart here.
   short = Segment { from: Point { x: far, y: far }, to: Point { x: far + 8.0, y: far + 3.0 } }
   corridor = Corridor(short, 1.0, 1, [])
-  expect corridor.bends(1_000_000) == corridor.bends(30) and corridor.bends(30).size > 10
+  expect corridor.bends(View { depth: 1_000_000 }) == corridor.bends(View { depth: 30 })
+    and corridor.bends(View { depth: 30 }).size > 10
 }
 
 fn Corridor.is_open_to(self, point: Point) -> Bool {

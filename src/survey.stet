@@ -16,6 +16,7 @@ import ./plane { Point, Segment, estimates_are_right, has_nan, precedes }
 import ./spot {
   Spot, bounds_meet, shares_bounds, shares_side, sides_swap, stays_in_bounds, stays_on_left,
 }
+import ./view { View }
 
 pub data RoughEdge { span: Segment, roughness: Roughness }
 
@@ -44,25 +45,25 @@ pub fn Survey.new(take edges: List<RoughEdge>, take landmarks: List<Point>, seed
 }
 
 // Returns the points between an edge's ends, in order.
-pub fn Survey.bends(self, edge: Size, depth: Size) -> List<Point> {
-  claim identical(result, @bends_at(edge, depth))
+pub fn Survey.bends(self, edge: Size, view: View) -> List<Point> {
+  claim identical(result, @bends_at(edge, view))
 
   corridor = @corridor(edge) else return []
-  corridor.bends(depth)
+  corridor.bends(view)
 }
 
-pub spec fn Survey.bends_at(self, edge: Size, depth: Size) -> [Point] {
+pub spec fn Survey.bends_at(self, edge: Size, view: View) -> [Point] {
   opaque
 
   corridor = @corridor(edge) else return []
-  bends_of(corridor, depth)
+  bends_of(corridor, view)
 }
 
 // An edge's ends, with its bends between them.
-pub spec fn Survey.path(self, edge: Size, depth: Size) -> [Point] {
+pub spec fn Survey.path(self, edge: Size, view: View) -> [Point] {
   require edge < @edges.size
 
-  [@edges[edge].span.from] + @bends_at(edge, depth) + [@edges[edge].span.to]
+  [@edges[edge].span.from] + @bends_at(edge, view) + [@edges[edge].span.to]
 }
 
 pub spec fn Survey.has_edge(self, edge: Size) -> Bool {
@@ -74,16 +75,16 @@ pub spec fn Survey.are_different(self, i: Size, j: Size) -> Bool {
 }
 
 // Two edges only meet at an end of both, or where they met when they were straight.
-pub proof fn edges_stay_apart(survey: Survey, i: Size, j: Size, depth: Size, spot: Spot) {
+pub proof fn edges_stay_apart(survey: Survey, i: Size, j: Size, view: View, spot: Spot) {
   require survey.are_different(i, j), estimates_are_right()
 
-  claim if spot.is_on_path(survey.path(i, depth)) and spot.is_on_path(survey.path(j, depth)) {
+  claim if spot.is_on_path(survey.path(i, view)) and spot.is_on_path(survey.path(j, view)) {
     (a, b) = (survey.edges[i].span, survey.edges[j].span)
     (spot.is_end_of(a) and spot.is_end_of(b)) or (spot.is_on(a) and spot.is_on(b))
   }
 
-  path_is_bounded(survey, i, depth, spot)
-  path_is_bounded(survey, j, depth, spot)
+  path_is_bounded(survey, i, view, spot)
+  path_is_bounded(survey, j, view, spot)
   if survey.corridor(i) is some(own) {
     // The other edge is either straight, or has a corridor of its own.
     corridor_avoids_span(survey, i, j, own, spot)
@@ -93,12 +94,12 @@ pub proof fn edges_stay_apart(survey: Survey, i: Size, j: Size, depth: Size, spo
   if survey.corridor(j) is some(other) { corridor_avoids_span(survey, j, i, other, spot) }
 }
 
-pub proof fn edge_stays_simple(survey: Survey, edge: Size, depth: Size, spot: Spot) {
+pub proof fn edge_stays_simple(survey: Survey, edge: Size, view: View, spot: Spot) {
   require survey.has_edge(edge), estimates_are_right()
 
-  claim spot.is_passed_at_most_once(survey.path(edge, depth))
+  claim spot.is_passed_at_most_once(survey.path(edge, view))
 
-  if survey.corridor(edge) is some(own) { path_is_simple(own, depth, spot) }
+  if survey.corridor(edge) is some(own) { path_is_simple(own, view, spot) }
 }
 
 // An edge that misses a landmark when it's straight always does, and passes it on the same side.
@@ -106,19 +107,19 @@ pub proof fn edge_avoids_landmark(
   survey: Survey,
   edge: Size,
   landmark: Size,
-  depth: Size,
+  view: View,
   spot: Spot,
 ) {
   require survey.has_edge(edge), estimates_are_right(), landmark < survey.landmarks.size
   require spot.is_at(survey.landmarks[landmark]), not has_nan(survey.landmarks[landmark])
 
-  claim spot.crossings(survey.path(edge, depth)) == spot.crossing(survey.edges[edge].span)
-  claim if spot.is_on_path(survey.path(edge, depth)) { spot.is_on(survey.edges[edge].span) }
+  claim spot.crossings(survey.path(edge, view)) == spot.crossing(survey.edges[edge].span)
+  claim if spot.is_on_path(survey.path(edge, view)) { spot.is_on(survey.edges[edge].span) }
 
-  path_is_bounded(survey, edge, depth, spot)
+  path_is_bounded(survey, edge, view, spot)
   if survey.corridor(edge) is some(own) {
     landmark_is_excluded(survey.edges[edge], own, survey.landmarks[landmark], spot)
-    path_keeps_its_side(own, depth, spot)
+    path_keeps_its_side(own, view, spot)
   }
 }
 

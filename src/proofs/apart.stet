@@ -54,10 +54,10 @@ proof fn corridor_avoids_span(survey: Survey, i: Size, j: Size, own: Corridor, s
   }
 }
 
-proof fn path_is_bounded(survey: Survey, edge: Size, depth: Size, spot: Spot) {
+proof fn path_is_bounded(survey: Survey, edge: Size, view: View, spot: Spot) {
   require survey.has_edge(edge), estimates_are_right()
 
-  claim if spot.is_on_path(survey.path(edge, depth)) {
+  claim if spot.is_on_path(survey.path(edge, view)) {
     if survey.corridor(edge) is some(own) {
       own.includes(spot)
     } else {
@@ -65,7 +65,7 @@ proof fn path_is_bounded(survey: Survey, edge: Size, depth: Size, spot: Spot) {
     }
   }
 
-  if survey.corridor(edge) is some(own) { path_is_included(own, depth, spot) }
+  if survey.corridor(edge) is some(own) { path_is_included(own, view, spot) }
 }
 
 proof fn landmark_is_excluded(edge: RoughEdge, own: Corridor, landmark: Point, spot: Spot) {

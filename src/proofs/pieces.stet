@@ -1,4 +1,4 @@
-// The steps that take a corridor's claims from one bend to all the pieces at any depth.
+// The steps that take a corridor's claims from one bend to all the pieces in any view.
 
 part of corridor
 
@@ -25,13 +25,13 @@ spec fn Corridor.is_cut_from(self, outer: Corridor) -> Bool {
   }
 }
 
-proof fn path_splits(corridor: Corridor, depth: Size) {
-  claim if depth > 0 and corridor.halves() is some((first, second)) {
+proof fn path_splits(corridor: Corridor, view: View) {
+  claim if corridor.halves_in(view) is some((first, second)) {
     if corridor.is_sound() {
-      identical(corridor.path(depth), first.path(depth - 1) + second.path(depth - 1)[1..])
+      identical(corridor.path(view), first.path(view.halved()) + second.path(view.halved())[1..])
     }
   } else {
-    identical(corridor.path(depth), [corridor.span.from, corridor.span.to])
+    identical(corridor.path(view), [corridor.span.from, corridor.span.to])
   }
 }
 
