@@ -25,6 +25,7 @@ import ./src/welding { points_of }
 pub type Point = plane.Point
 pub type Polygon = network.Polygon
 pub type Problem = problem.Problem
+pub type ViewProblem = problem.ViewProblem
 
 // This part of the largest coordinate is the default tolerance. It's a few thousand rounding
 // errors.
@@ -44,6 +45,8 @@ fn Region.polygon(self) -> Polygon { Polygon { outline: @outline, holes: @holes 
 // One edge of the map, from corner to corner. `neighbor` is none where there's no region across
 // it, and otherwise doesn't come before `region`.
 pub data Border { region: Size, neighbor: Size?, points: List<Point> }
+
+pub data RegionPolygon { region: Size, polygon: Polygon }
 
 // A map whose borders can be drawn at any depth. At depth 0 they're straight, and each further
 // depth bends every piece in two, unless its roughness is 0 or it has no room left for a float.
@@ -133,6 +136,23 @@ pub fn RoughMap.borders(self, depth: Size) -> List<Border> {
   claim every edge, border in result { identical(border.points, @line(edge, View { depth })) }
 
   List.filled_by(@network.edges.size, edge => @border(edge, View { depth }))
+}
+
+// Returns each region's polygon, in order, with every piece that's longer than `detail` bent in two
+// where depth bends it. The rings start and run as they do in `polygons`.
+pub fn RoughMap.polygons_at_detail(self, detail: F64) -> List<RegionPolygon> fails ViewProblem {
+  view = View.at_detail(detail)
+  cache = @all_bends(view)
+  List.filled_by(@region_count(), region => RegionPolygon {
+    region,
+    polygon: @trace(@network.boundaries[region], view, cache),
+  })
+}
+
+// Returns the borders of `polygons_at_detail`, in the same order as `borders`.
+pub fn RoughMap.borders_at_detail(self, detail: F64) -> List<Border> fails ViewProblem {
+  view = View.at_detail(detail)
+  List.filled_by(@network.edges.size, edge => @border(edge, view))
 }
 
 fn RoughMap.border(self, position: Size, view: View) -> Border {

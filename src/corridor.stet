@@ -223,7 +223,7 @@ fn Corridor.add_bends(self, view: View, edit points: List<Point>) {
   claim identical(points, old points + bends_of(self, view))
   decreases view.depth
 
-  if view.depth == 0 { return }
+  if not view.bends(@span) { return }
   (first, second) = @halves() else return
 
   // allow(deep-input): The points double at each level, so memory runs out long before the stack.
@@ -314,7 +314,7 @@ spec fn Corridor.is_within(self, outer: Corridor) -> Bool {
 
 // Returns none if the piece is left straight.
 spec fn Corridor.halves_in(self, view: View) -> (Corridor, Corridor)? {
-  if view.depth > 0 { @halves() } else { none }
+  if view.bends(@span) { @halves() } else { none }
 }
 
 pub spec fn bends_of(corridor: Corridor, view: View) -> [Point] {

@@ -43,6 +43,19 @@ Problem is Shown {
   }
 }
 
+// Why a map wasn't drawn or searched.
+pub type ViewProblem =
+  // The detail isn't a finite number above 0.
+  | bad_detail
+
+ViewProblem is Shown {
+  fn text(self) -> Text {
+    match self {
+      :bad_detail => "the detail has to be a finite number above 0"
+    }
+  }
+}
+
 pub fn overlap(a: Size, b: Size, near: Point) -> Problem {
   if a == b { :tangled(a, near) } else { :overlap(min(a, b), max(a, b), near) }
 }

@@ -48,6 +48,8 @@ pub fn Survey.new(take edges: List<RoughEdge>, take landmarks: List<Point>, seed
 pub fn Survey.bends(self, edge: Size, view: View) -> List<Point> {
   claim identical(result, @bends_at(edge, view))
 
+  // Working out the corridor is most of the cost of an edge that has few bends.
+  if not view.bends(@edges[edge].span) { return [] }
   corridor = @corridor(edge) else return []
   corridor.bends(view)
 }

@@ -8,7 +8,7 @@ import ./judge
 import ./shapes { point, rectangle, ring }
 
 // Most borders are as rough as they can be, and the rest are mild or straight.
-fn roughness(kind: Int, other: Int?) -> F64 {
+pub fn roughness(kind: Int, other: Int?) -> F64 {
   [1.0, 1.0, 0.3, 1.0, 0.0][(kind + (other else 0)) % 5]
 }
 
@@ -79,7 +79,7 @@ test "cells whose corners differ by rounding are sealed, all the way out to the 
 
 // Scatters triangles on a small grid, keeping those that fit. They touch at corners and partway
 // along edges, and leave slivers and pockets between them.
-fn scattered_triangles(seed: Int) -> List<Region<Int>> {
+pub fn scattered_triangles(seed: Int) -> List<Region<Int>> {
   var rng = random.new(seed), regions = List<Region<Int>>()
   for kind in 0..60 {
     region = Region { kind, outline: List.filled_by(3, _ => point(rng.below(7), rng.below(7))) }

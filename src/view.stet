@@ -1,0 +1,40 @@
+// Says how far an edge is bent. A view only chooses which pieces are bent, and never where, so all
+// views of a map agree on the points that they have in common.
+
+import ./plane { Segment }
+import ./problem { ViewProblem }
+
+// No edge has room for so many bends, so this depth never stops one.
+const any_depth = Size.largest()
+
+pub data View { depth: Size = any_depth, detail: F64? = none }
+
+// The view that leaves every edge as it was given.
+pub const plain = View { depth: 0 }
+
+pub fn View.at_detail(detail: F64) -> View fails ViewProblem {
+  claim fails == not (detail.is_finite() and detail > 0.0)
+  claim if succeeds { identical(result, View { detail }) }
+
+  if not (detail.is_finite() and detail > 0.0) { fail :bad_detail }
+  View { detail }
+}
+
+// Says whether a piece is to be bent, if it has room.
+pub fn View.bends(self, piece: Segment) -> Bool {
+  if @detail is some(detail) and piece.length() <= detail { return false }
+  @depth > 0
+}
+
+// Returns the view for the halves of a piece.
+pub fn View.halved(self) -> View {
+  require @depth > 0
+
+  View { ..self, depth: @depth - 1 }
+}
+
+// Says whether this view bends every piece that `coarse` does.
+pub spec fn View.refines(self, coarse: View) -> Bool {
+  @depth >= coarse.depth
+    and if @detail is some(own) { coarse.detail is some(other) and own <= other }
+}
