@@ -8,7 +8,9 @@ pub module
 
 part promises, proofs/corners, proofs/outlines, proofs/refinement
 
+import ./src/bounds { Bounds }
 import ./src/corridor { Roughness, bends_are_kept }
+import ./src/finder { Finder }
 import ./src/locator { Locator, is_off_edges }
 import ./src/network { Boundary, Edge, Network, Step, are_distinct, rings_of, runs_along }
 import ./src/overlaps { only_meet_at_ends, refuse_overlaps, refuse_twisted_rings }
@@ -46,11 +48,16 @@ fn Region.polygon(self) -> Polygon { Polygon { outline: @outline, holes: @holes 
 // it, and otherwise doesn't come before `region`.
 pub data Border { region: Size, neighbor: Size?, points: List<Point> }
 
+// An upright rectangle, which includes its sides. It may have no width or height.
+pub data Window { low: Point, high: Point }
+
+fn Window.bounds(self) -> Bounds { Bounds { low: @low, high: @high } }
+
 pub data RegionPolygon { region: Size, polygon: Polygon }
 
 // A map whose borders can be drawn at any depth. At depth 0 they're straight, and each further
 // depth bends every piece in two, unless its roughness is 0 or it has no room left for a float.
-pub type RoughMap { network: Network, survey: Survey }
+pub type RoughMap { network: Network, locator: Locator, survey: Survey }
   claim @network.is_traced() and are_distinct(@network.edges)
   claim if estimates_are_right() { only_meet_at_ends(@network.edges) }
   claim @survey.edges.size == @network.edges.size
@@ -103,7 +110,7 @@ pub fn roughen<Kind: Copy>(
     roughness: roughness_of(edge, regions, roughness),
   })
 
-  RoughMap { network, survey: Survey(edges, landmarks, seed) }
+  RoughMap { network, locator, survey: Survey(edges, landmarks, seed) }
 }
 
 // Returns each region's polygon, in the order that the regions were given. Every ring starts at
@@ -140,20 +147,42 @@ pub fn RoughMap.borders(self, depth: Size) -> List<Border> {
 
 // Returns each region's polygon, in order, with every piece that's longer than `detail` bent in two
 // where depth bends it. The rings start and run as they do in `polygons`.
-pub fn RoughMap.polygons_at_detail(self, detail: F64) -> List<RegionPolygon> fails ViewProblem {
-  view = View.at_detail(detail)
-  cache = @all_bends(view)
-  List.filled_by(@region_count(), region => RegionPolygon {
+//
+// With a window, a piece whose reach misses it is left straight, and so the picture is only the
+// same inside it. You get every region that shows there, unclipped, and perhaps some that come
+// close. With no window, a tiny detail fills memory, as a great depth does.
+pub fn RoughMap.polygons_at_detail(self, detail: F64, window: Window? = none) -> List<RegionPolygon>
+    fails ViewProblem {
+  view = View.at_detail(detail, window.map(Window.bounds))
+  (regions, cache) = if view.window is some(area) {
+    (@finder().regions_in(area), List<List<Point>>())
+  } else {
+    (positions(@region_count()), @all_bends(view))
+  }
+
+  regions.map(region => RegionPolygon {
     region,
     polygon: @trace(@network.boundaries[region], view, cache),
   })
 }
 
-// Returns the borders of `polygons_at_detail`, in the same order as `borders`.
-pub fn RoughMap.borders_at_detail(self, detail: F64) -> List<Border> fails ViewProblem {
-  view = View.at_detail(detail)
-  List.filled_by(@network.edges.size, edge => @border(edge, view))
+// Returns the borders of `polygons_at_detail`, in the same order as `borders`. With a window, you
+// get every border that shows there, from corner to corner, and none whose reach misses it.
+pub fn RoughMap.borders_at_detail(self, detail: F64, window: Window? = none) -> List<Border>
+    fails ViewProblem {
+  view = View.at_detail(detail, window.map(Window.bounds))
+  edges = if view.window is some(area) {
+    @finder().edges_in(area)
+  } else {
+    positions(@network.edges.size)
+  }
+
+  edges.map(edge => @border(edge, view))
 }
+
+fn RoughMap.finder(self) -> Finder { Finder { locator: @locator, survey: @survey } }
+
+fn positions(count: Size) -> List<Size> { List.filled_by(count, i => Size(i)) }
 
 fn RoughMap.border(self, position: Size, view: View) -> Border {
   claim identical(result.points, @line(position, view))

@@ -223,10 +223,10 @@ fn Corridor.add_bends(self, view: View, edit points: List<Point>) {
   claim identical(points, old points + bends_of(self, view))
   decreases view.depth
 
-  if not view.bends(@span) { return }
+  if not view.bends(@span, @roughness) { return }
   (first, second) = @halves() else return
 
-  // allow(deep-input): The points double at each level, so memory runs out long before the stack.
+  // allow(deep-input): Pieces shrink at each level, and floats run out within a few thousand.
   first.add_bends(view.halved(), edit points)
   points.push(first.span.to)
   second.add_bends(view.halved(), edit points)
@@ -314,7 +314,7 @@ spec fn Corridor.is_within(self, outer: Corridor) -> Bool {
 
 // Returns none if the piece is left straight.
 spec fn Corridor.halves_in(self, view: View) -> (Corridor, Corridor)? {
-  if view.bends(@span) { @halves() } else { none }
+  if view.bends(@span, @roughness) { @halves() } else { none }
 }
 
 pub spec fn bends_of(corridor: Corridor, view: View) -> [Point] {

@@ -11,11 +11,11 @@ import ./spot { Spot, is_partway_along, point_is_noticed, shares_bounds, stays_i
 // of the map's width.
 const short_looks = [1e-5, 1e-4, 1e-3, 1e-2, 1e-1]
 
-pub type Locator { pub readonly edges: [Edge], tree: BoundsTree, width: F64 }
+pub type Locator { pub readonly edges: List<Edge>, tree: BoundsTree, width: F64 }
   claim @tree.items.size == @edges.size
   claim every i, edge in @edges { identical(@tree.items[i], Bounds.of_segment(edge.span)) }
 
-pub fn Locator.new(edges: [Edge]) -> Locator {
+pub fn Locator.new(take edges: List<Edge>) -> Locator {
   claim identical(result.edges, edges)
 
   var west = F64.infinity(), east = -F64.infinity()

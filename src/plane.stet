@@ -15,6 +15,8 @@ pub data Segment { from: Point, to: Point }
 // Orders points by x, and then by y.
 pub fn precedes(a: Point, b: Point) -> Bool { a.x < b.x or (a.x == b.x and a.y < b.y) }
 
+pub fn is_finite(point: Point) -> Bool { point.x.is_finite() and point.y.is_finite() }
+
 // Unlike Vec2's own length, this neither overflows on a huge map nor vanishes on a tiny one.
 pub fn distance(a: Point, b: Point) -> F64 { (b.x - a.x).hypot(b.y - a.y) }
 

@@ -47,11 +47,17 @@ Problem is Shown {
 pub type ViewProblem =
   // The detail isn't a finite number above 0.
   | bad_detail
+  // The window has a number that isn't finite.
+  | bad_window
+  // The window has a low side above its high side.
+  | inverted_window
 
 ViewProblem is Shown {
   fn text(self) -> Text {
     match self {
       :bad_detail => "the detail has to be a finite number above 0"
+      :bad_window => "the window has a number that isn't finite"
+      :inverted_window => "the window has a low side above its high side"
     }
   }
 }

@@ -44,12 +44,15 @@ pub fn Survey.new(take edges: List<RoughEdge>, take landmarks: List<Point>, seed
   Survey { edges, reaches, landmarks, landmark_tree, seed }
 }
 
+// Returns the position of each edge whose reach meets the area, in no particular order.
+pub fn Survey.edges_reaching(self, area: Bounds) -> List<Size> { @reaches.overlapping(area) }
+
 // Returns the points between an edge's ends, in order.
 pub fn Survey.bends(self, edge: Size, view: View) -> List<Point> {
   claim identical(result, @bends_at(edge, view))
 
   // Working out the corridor is most of the cost of an edge that has few bends.
-  if not view.bends(@edges[edge].span) { return [] }
+  if not view.bends(@edges[edge].span, @edges[edge].roughness) { return [] }
   corridor = @corridor(edge) else return []
   corridor.bends(view)
 }

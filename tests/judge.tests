@@ -2,7 +2,7 @@
 // package's geometry, and gets its exact answers in another way.
 
 import math
-import rugged { Point, Polygon, Region }
+import rugged { Point, Polygon, Region, Window }
 import ./shapes
 
 // This is exact while the coordinates' products neither overflow nor underflow.
@@ -50,6 +50,29 @@ pub fn is_strictly_inside(p: Point, polygon: Polygon) -> Bool {
   })
 
   crossings % 2 == 1 and not pieces.any(piece => piece.has(p))
+}
+
+// Says whether a point is inside a polygon, or on its rim.
+pub fn holds(polygon: Polygon, p: Point) -> Bool {
+  pieces_of(polygon).any(piece => piece.has(p)) or is_strictly_inside(p, polygon)
+}
+
+fn Piece.touches(self, window: Window) -> Bool {
+  (low, high) = (window.low, window.high)
+  if @east() < low.x or high.x < @west() or @north() < low.y or high.y < @south() { return false }
+  corners = [low, Point { x: high.x, y: low.y }, high, Point { x: low.x, y: high.y }]
+  corners.sum(corner => turn(@a, @b, corner)).abs() < 4
+}
+
+// Returns the ends of each of a line's pieces that touches a window, in order.
+pub fn pieces_touching(window: Window, line: [Point]) -> List<(Point, Point)> {
+  List
+    .filled_by(line.size - 1, i => (line[i], line[i + 1]))
+    .filter(((a, b)) => Piece { a, b }.touches(window))
+}
+
+pub fn sides_touching(window: Window, polygon: Polygon) -> List<(Point, Point)> {
+  rings_of(polygon).flat_map(ring => pieces_touching(window, ring + [ring[0]]))
 }
 
 // Neighbors have the same pieces, which doesn't count as crossing.

@@ -85,13 +85,13 @@ fn lakeland() -> List<Region<Int>> {
 const model_depth = 9
 
 // Returns one border's line at each depth, for each border.
-fn lines_by_depth(map: RoughMap) -> List<List<List<Point>>> {
+pub fn lines_by_depth(map: RoughMap) -> List<List<List<Point>>> {
   drawn = List.filled_by(model_depth + 1, depth => map.borders(depth))
   List.filled_by(drawn[0].size, i => drawn.map(borders => borders[i].points))
 }
 
 // Returns the points after `from`, up to `to`. The two are next to each other in the first line.
-fn model(
+pub fn model(
   lines: [List<Point>],
   from: Point,
   to: Point,
