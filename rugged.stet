@@ -180,6 +180,17 @@ pub fn RoughMap.borders_at_detail(self, detail: F64, window: Window? = none) -> 
   edges.map(edge => @border(edge, view))
 }
 
+// Returns the region whose polygon in `polygons(depth)` holds the point, judged exactly. A point on
+// a border or a corner goes to the lowest-numbered region that touches it.
+pub fn RoughMap.region_at_depth(self, point: Point, depth: Size) -> Size? fails ViewProblem {
+  @finder().region_at(point, View { depth })
+}
+
+// Returns the same for `polygons_at_detail(detail)`, and so for any window that has the point.
+pub fn RoughMap.region_at_detail(self, point: Point, detail: F64) -> Size? fails ViewProblem {
+  @finder().region_at(point, View.at_detail(detail, window: none))
+}
+
 fn RoughMap.finder(self) -> Finder { Finder { locator: @locator, survey: @survey } }
 
 fn positions(count: Size) -> List<Size> { List.filled_by(count, i => Size(i)) }

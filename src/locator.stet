@@ -68,23 +68,28 @@ pub fn Locator.region_west_of(self, point: Point) -> Size? {
 }
 
 // Returns the first edge to the west among those that come east of `limit`, turned to point north.
-// The look passes just north of any corner that's level with the point.
 fn Locator.first_northward_edge(self, point: Point, limit: F64) -> Edge? {
   var first: Edge? = none
   for i in @edges_near(Bounds { low: Point { x: limit, y: point.y }, high: point }) {
+    if not is_west_of(@edges[i].span, point) { continue }
     edge = if @edges[i].span.from.y < @edges[i].span.to.y {
       @edges[i]
     } else {
       @edges[i].reversed()
     }
 
-    if not (edge.span.from.y <= point.y < edge.span.to.y) { continue }
-    if edge.span.side_of(point) is not :right { continue }
     if first is some(best) and is_east_of(best.span, edge.span) { continue }
     first = edge
   }
 
   first
+}
+
+// Says whether a look west from the point meets the segment, other than at the point itself. The
+// look passes just north of any end that's level with the point.
+pub fn is_west_of(segment: Segment, point: Point) -> Bool {
+  northward = if segment.from.y < segment.to.y { segment } else { segment.reversed() }
+  northward.from.y <= point.y < northward.to.y and northward.side_of(point) is :right
 }
 
 // Compares two segments that point north, don't cross, and span some of the same latitudes.

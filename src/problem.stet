@@ -51,6 +51,8 @@ pub type ViewProblem =
   | bad_window
   // The window has a low side above its high side.
   | inverted_window
+  // The point has a number that isn't finite.
+  | bad_point
 
 ViewProblem is Shown {
   fn text(self) -> Text {
@@ -58,6 +60,7 @@ ViewProblem is Shown {
       :bad_detail => "the detail has to be a finite number above 0"
       :bad_window => "the window has a number that isn't finite"
       :inverted_window => "the window has a low side above its high side"
+      :bad_point => "the point has a number that isn't finite"
     }
   }
 }

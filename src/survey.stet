@@ -47,6 +47,13 @@ pub fn Survey.new(take edges: List<RoughEdge>, take landmarks: List<Point>, seed
 // Returns the position of each edge whose reach meets the area, in no particular order.
 pub fn Survey.edges_reaching(self, area: Bounds) -> List<Size> { @reaches.overlapping(area) }
 
+// Says whether the fence between two edges keeps the first away from a point, in any view. The
+// point has to be within the rival's reach, since the fence doesn't hold beyond that.
+pub fn Survey.is_fenced_off(self, edge: Size, rival: Size, point: Point) -> Bool {
+  line_between(@edges[edge].span, @edges[rival].span) is some(line)
+    and line.side_of(point) is :right
+}
+
 // Returns the points between an edge's ends, in order.
 pub fn Survey.bends(self, edge: Size, view: View) -> List<Point> {
   claim identical(result, @bends_at(edge, view))

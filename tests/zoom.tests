@@ -59,6 +59,7 @@ test "a detail has to be a finite number above 0" {
   detail = each(0.0, -0.0, -1.0, F64.infinity(), F64.nan())
   expect harbor().polygons_at_detail(detail) fails :bad_detail
   expect harbor().borders_at_detail(detail) fails :bad_detail
+  expect harbor().region_at_detail(point(1, 1), detail) fails :bad_detail
 }
 
 // Each of these has straight borders among its rough ones, and landmarks or islands beside them.
