@@ -225,11 +225,12 @@ fn Corridor.add_bends(self, view: View, edit points: List<Point>) {
 
   if not view.bends(@span, @roughness) { return }
   (first, second) = @halves() else return
+  rest = view.halved()
 
   // allow(deep-input): Pieces shrink at each level, and floats run out within a few thousand.
-  first.add_bends(view.halved(), edit points)
+  first.add_bends(rest, edit points)
   points.push(first.span.to)
-  second.add_bends(view.halved(), edit points)
+  second.add_bends(rest, edit points)
 }
 
 // Returns none if the piece has no room to bend.
