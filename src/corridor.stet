@@ -41,7 +41,7 @@ pub data Fence { line: Segment, obstacle: Bounds }
 
 pub type Corridor {
   pub readonly span: Segment,
-  roughness: Roughness,
+  pub readonly roughness: Roughness,
   pub readonly bounds: Bounds,
   pub readonly fences: List<Fence>,
   // Each piece has its own random numbers, so its bend is the same however deep the drawing goes.
@@ -64,7 +64,7 @@ pub fn Corridor.new(
   take fences: List<Fence>,
 ) -> Corridor {
   claim identical(result.span, span) and identical(result.bounds, reach(span, roughness))
-  claim identical(result.fences, fences)
+  claim identical(result.fences, fences) and identical(result.roughness, roughness)
 
   var key = u64.wrap(seed)
   for coordinate in [span.from.x, span.from.y, span.to.x, span.to.y] {

@@ -193,6 +193,7 @@ fn line_between(own: Segment, other: Segment) -> Segment? {
 
 spec fn Survey.is_corridor_for(self, edge: RoughEdge, found: Corridor) -> Bool {
   identical(found.span, edge.span)
+    and identical(found.roughness, edge.roughness)
     and identical(found.bounds, edge.reach())
     and @fences_off_all(edge, found.fences)
     and if estimates_are_right() and not edge.span.has_nan() { found.is_sound() }
