@@ -45,11 +45,50 @@ internal proof fn borders_never_cross(
     }
   }
 
-  if one < map.network.edges.size {
-    edge_stays_simple(map.survey, one, View { depth }, spot)
-    if other < one {
-      edges_stay_apart(map.survey, other, one, View { depth }, spot)
+  lines_never_cross(map, View { depth }, one, other, spot)
+}
+
+// The same goes at any detail, and in any window.
+internal proof fn borders_never_cross_at_detail(
+  map: RoughMap,
+  detail: F64,
+  window: Window?,
+  spot: Spot,
+) {
+  require estimates_are_right()
+
+  claim if map.borders_at_detail(detail, window) returns borders {
+    every a in borders {
+      spot.is_passed_at_most_once(a.points) and every b in borders {
+        identical(a.points, b.points) or only_meet_at_an_end(spot, a.points, b.points)
+      }
     }
+  }
+
+  view = view_of(detail, window)
+  prove every one in 0..map.network.edges.size {
+    every other in 0..map.network.edges.size {
+      spot.is_passed_at_most_once(map.line(one, view))
+        and (one == other or only_meet_at_an_end(spot, map.line(one, view), map.line(other, view)))
+    }
+  } by {
+    lines_never_cross(map, view, one, other, spot)
+    lines_never_cross(map, view, other, one, spot)
+  }
+}
+
+// It goes for all of the map's edges, even those that a window leaves out of its borders.
+internal proof fn lines_never_cross(map: RoughMap, view: View, one: Size, other: Size, spot: Spot) {
+  require estimates_are_right()
+
+  claim if one < map.network.edges.size { spot.is_passed_at_most_once(map.line(one, view)) }
+  claim if other < one < map.network.edges.size {
+    only_meet_at_an_end(spot, map.line(one, view), map.line(other, view))
+  }
+
+  if one < map.network.edges.size {
+    edge_stays_simple(map.survey, one, view, spot)
+    if other < one { edges_stay_apart(map.survey, other, one, view, spot) }
   }
 }
 
@@ -64,6 +103,27 @@ internal proof fn polygons_follow_borders(map: RoughMap, region: Size, depth: Si
   }
 
   polygon_is_walked(map, region, View { depth }, spot)
+}
+
+// At any detail and in any window, they run along the lines of `lines_never_cross`.
+internal proof fn polygons_follow_lines(
+  map: RoughMap,
+  detail: F64,
+  window: Window?,
+  i: Size,
+  spot: Spot,
+) {
+  claim if map.polygons_at_detail(detail, window) returns shown and i < shown.size {
+    if is_on_rim(spot, shown[i].polygon) {
+      any edge in 0..map.network.edges.size {
+        spot.is_on_path(map.line(edge, view_of(detail, window)))
+      }
+    }
+  }
+
+  if map.polygons_at_detail(detail, window) returns shown and i < shown.size {
+    polygon_is_walked(map, shown[i].region, view_of(detail, window), spot)
+  }
 }
 
 // At any depth, a landmark is on no region's border, and is inside just the regions that it's
@@ -81,6 +141,29 @@ internal proof fn landmarks_stay_inside(map: RoughMap, landmark: Point, region: 
   polygon_is_walked(map, region, View { depth }, Spot.at(landmark))
 }
 
+// The same goes at any detail, and in any window.
+internal proof fn landmarks_stay_inside_at_detail(
+  map: RoughMap,
+  landmark: Point,
+  detail: F64,
+  window: Window?,
+  i: Size,
+) {
+  require estimates_are_right(), map.has_landmark(landmark)
+
+  claim if map.polygons_at_detail(detail, window) returns shown
+      and i < shown.size
+      and map.polygon(shown[i].region, 0) returns straight {
+    (spot, rough) = (Spot.at(landmark), shown[i].polygon)
+    not is_on_rim(spot, rough) and is_inside(spot, rough) == is_inside(spot, straight)
+  }
+
+  borders_avoid_landmark(map, landmark, view_of(detail, window))
+  if map.polygons_at_detail(detail, window) returns shown and i < shown.size {
+    polygon_is_walked(map, shown[i].region, view_of(detail, window), Spot.at(landmark))
+  }
+}
+
 // So what's proved of `polygon` holds of `polygons` too.
 internal proof fn polygons_agree(map: RoughMap, region: Size, depth: Size) {
   require region < map.region_count()
@@ -92,6 +175,10 @@ internal proof fn polygons_agree(map: RoughMap, region: Size, depth: Size) {
 
 spec fn RoughMap.has_landmark(self, point: Point) -> Bool {
   any landmark in @survey.landmarks { identical(landmark, point) }
+}
+
+spec fn only_meet_at_an_end(spot: Spot, a: [Point], b: [Point]) -> Bool {
+  if spot.is_on_path(a) and spot.is_on_path(b) { spot.is_end_of_path(a) and spot.is_end_of_path(b) }
 }
 
 spec fn is_on_rim(spot: Spot, polygon: Polygon) -> Bool {

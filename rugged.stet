@@ -153,6 +153,17 @@ pub fn RoughMap.borders(self, depth: Size) -> List<Border> {
 // close. With no window, a tiny detail fills memory, as a great depth does.
 pub fn RoughMap.polygons_at_detail(self, detail: F64, window: Window? = none) -> List<RegionPolygon>
     fails ViewProblem {
+  claim if succeeds {
+    every shown in result {
+      shown.region < @region_count()
+        and @is_drawn(shown.polygon, @network.boundaries[shown.region], view_of(detail, window))
+    }
+  }
+
+  claim if succeeds and window is none {
+    result.size == @region_count() and every region, shown in result { shown.region == region }
+  }
+
   view = View.at_detail(detail, window.map(Window.bounds))
   (regions, cache) = if view.window is some(area) {
     (@finder().regions_in(area), List<List<Point>>())
@@ -170,6 +181,19 @@ pub fn RoughMap.polygons_at_detail(self, detail: F64, window: Window? = none) ->
 // get every border that shows there, from corner to corner, and none whose reach misses it.
 pub fn RoughMap.borders_at_detail(self, detail: F64, window: Window? = none) -> List<Border>
     fails ViewProblem {
+  claim if succeeds {
+    every border in result {
+      any edge in 0..@network.edges.size {
+        identical(border.points, @line(edge, view_of(detail, window)))
+      }
+    }
+  }
+
+  claim if succeeds and window is none {
+    result.size == @network.edges.size
+      and every edge, border in result { identical(border.points, @line(edge, View { detail })) }
+  }
+
   view = View.at_detail(detail, window.map(Window.bounds))
   edges = if view.window is some(area) {
     @finder().edges_in(area)
@@ -316,6 +340,10 @@ spec fn keeps_corners<Kind>(polygons: [Polygon], regions: [Region<Kind>], tolera
   }
 }
 
+spec fn view_of(detail: F64, window: Window?) -> View {
+  View { detail, window: window.map(Window.bounds) }
+}
+
 // What one step adds to a ring: the corner that it leaves, and then its edge's bends. Neighbors
 // step along the same edge, so they get the same points.
 spec fn RoughMap.stretch(self, step: Step, view: View) -> [Point] {
@@ -360,6 +388,34 @@ pub proof fn finer_keeps_coarser(map: RoughMap, region: Size, coarse: Size, fine
   }
 
   rings_are_kept(map, map.network.boundaries[region], View { depth: coarse }, View { depth: fine })
+}
+
+// So does one at a smaller detail, in the same window or one that contains it.
+pub proof fn finer_detail_keeps_coarser(
+  map: RoughMap,
+  coarse: F64,
+  inner: Window?,
+  fine: F64,
+  outer: Window?,
+) {
+  require fine <= coarse
+  require if outer is some(wide) {
+    inner is some(narrow) and wide.bounds().has(narrow.low) and wide.bounds().has(narrow.high)
+  }
+
+  claim if map.polygons_at_detail(fine, outer) returns finer
+      and map.polygons_at_detail(coarse, inner) returns coarser {
+    every one in finer {
+      every other in coarser {
+        if one.region == other.region { is_refinement(one.polygon, other.polygon) }
+      }
+    }
+  }
+
+  (before, after) = (view_of(coarse, inner), view_of(fine, outer))
+  prove every boundary in map.network.boundaries { map.keeps_points(boundary, before, after) } by {
+    rings_are_kept(map, boundary, before, after)
+  }
 }
 
 pub spec fn is_refinement(fine: Polygon, coarse: Polygon) -> Bool {

@@ -2,17 +2,22 @@
 
 part of rugged
 
+spec fn RoughMap.keeps_points(self, boundary: Boundary, coarse: View, fine: View) -> Bool {
+  passes_through(@ring(boundary.outline, fine), @ring(boundary.outline, coarse))
+    and every hole in boundary.holes { passes_through(@ring(hole, fine), @ring(hole, coarse)) }
+}
+
 proof fn rings_are_kept(map: RoughMap, boundary: Boundary, coarse: View, fine: View) {
   require fine.refines(coarse)
 
-  claim passes_through(map.ring(boundary.outline, fine), map.ring(boundary.outline, coarse))
-  claim every hole in boundary.holes {
+  claim map.keeps_points(boundary, coarse, fine)
+
+  ring_is_kept(map, boundary.outline, coarse, fine)
+  prove every hole in boundary.holes {
     passes_through(map.ring(hole, fine), map.ring(hole, coarse))
   } by {
     ring_is_kept(map, hole, coarse, fine)
   }
-
-  ring_is_kept(map, boundary.outline, coarse, fine)
 }
 
 proof fn ring_is_kept(map: RoughMap, steps: [Step], coarse: View, fine: View) {
