@@ -164,6 +164,50 @@ internal proof fn landmarks_stay_inside_at_detail(
   }
 }
 
+// Inside a window, each polygon that it gives covers the same ground as it does with no window, and
+// has the same rim.
+internal proof fn window_keeps_polygons(
+  map: RoughMap,
+  detail: F64,
+  window: Window,
+  i: Size,
+  spot: Spot,
+) {
+  require estimates_are_right(), spot.is_in(window.bounds())
+
+  claim if map.polygons_at_detail(detail, window) returns shown
+      and map.polygons_at_detail(detail) returns all
+      and i < shown.size {
+    (seen, whole) = (shown[i].polygon, all[shown[i].region].polygon)
+    is_on_rim(spot, seen) == is_on_rim(spot, whole)
+      and is_inside(spot, seen) == is_inside(spot, whole)
+  }
+
+  if map.polygons_at_detail(detail, window) returns shown and i < shown.size {
+    window_keeps_rings(map, shown[i].region, view_of(detail, window), spot)
+  }
+}
+
+// Each border that it gives is one of those with no window, from the same corner to the same
+// corner, and takes the same course inside the window.
+internal proof fn window_keeps_borders(map: RoughMap, detail: F64, window: Window) {
+  require estimates_are_right()
+
+  claim if map.borders_at_detail(detail, window) returns shown
+      and map.borders_at_detail(detail) returns all {
+    every seen in shown {
+      any whole in all { agree_in(window, seen.points, whole.points) }
+    }
+  }
+
+  view = view_of(detail, window)
+  prove every edge in 0..map.network.edges.size {
+    agree_in(window, map.line(edge, view), map.line(edge, View { detail }))
+  } by {
+    window_keeps_line(map, edge, detail, window)
+  }
+}
+
 // So what's proved of `polygon` holds of `polygons` too.
 internal proof fn polygons_agree(map: RoughMap, region: Size, depth: Size) {
   require region < map.region_count()
@@ -179,6 +223,14 @@ spec fn RoughMap.has_landmark(self, point: Point) -> Bool {
 
 spec fn only_meet_at_an_end(spot: Spot, a: [Point], b: [Point]) -> Bool {
   if spot.is_on_path(a) and spot.is_on_path(b) { spot.is_end_of_path(a) and spot.is_end_of_path(b) }
+}
+
+spec fn agree_in(window: Window, a: [Point], b: [Point]) -> Bool {
+  opaque
+
+  identical(a.first(), b.first()) and identical(a.last(), b.last()) and every spot: Spot {
+    if spot.is_in(window.bounds()) { spot.is_on_path(a) == spot.is_on_path(b) }
+  }
 }
 
 spec fn is_on_rim(spot: Spot, polygon: Polygon) -> Bool {

@@ -6,7 +6,7 @@
 
 pub module
 
-part promises, proofs/corners, proofs/outlines, proofs/refinement
+part promises, proofs/corners, proofs/outlines, proofs/refinement, proofs/windows
 
 import ./src/bounds { Bounds }
 import ./src/corridor { Roughness, bends_are_kept }
@@ -17,10 +17,12 @@ import ./src/overlaps { only_meet_at_ends, refuse_overlaps, refuse_twisted_rings
 import ./src/plane { estimates_are_right, has_nan }
 import ./src/problem { max_coordinate }
 import ./src/spot {
-  Spot, closed, crossings_add_up, crossings_reverse, on_reversed_path, on_reversed_segment,
+  Spot, closed, crossings_reverse, joined_paths_add_up, on_reversed_path, on_reversed_segment,
 }
 import ./src/subsequence { backward, joined, passes_through }
-import ./src/survey { RoughEdge, Survey, edge_avoids_landmark, edge_stays_simple, edges_stay_apart }
+import ./src/survey {
+  RoughEdge, Survey, edge_avoids_landmark, edge_stays_simple, edges_stay_apart, window_keeps_edge,
+}
 import ./src/view { View, plain }
 import ./src/welding { points_of }
 

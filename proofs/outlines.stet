@@ -113,11 +113,11 @@ proof fn trail_grows(
   require runs_along(map.network.edges, steps, corners), 0 < count <= steps.size
 
   claim identical(trail[0], before[0])
-  claim if spot.is_on_path(trail) { spot.is_on_path(before) or spot.is_on_path(last) }
+  claim spot.is_on_path(trail) == (spot.is_on_path(before) or spot.is_on_path(last))
   claim spot.crossings(trail) == spot.crossings(before) + spot.crossings(last)
 
   prove identical(trail, before + last[1..])
-  crossings_add_up(spot, before, last)
+  joined_paths_add_up(spot, before, last)
 }
 
 proof fn step_is_walked(map: RoughMap, step: Step, end: Point, view: View, spot: Spot) {

@@ -8,15 +8,15 @@
 // piece of the edge drops the fence once the two rectangles no longer overlap. So the wandering
 // narrows beside a small obstacle, and not along the whole edge.
 
-part proofs/pieces
+part proofs/pieces, proofs/windows
 
 import splitmix
 import ./bounds { Bounds }
 import ./divider
 import ./plane { Point, Segment, estimates_are_right, turned_right }
 import ./spot {
-  Spot, bounds_meet, bounds_nest, crossings_add_up, once_on_joined_path, sides_swap, shares_side,
-  stays_in_bounds, stays_on_left, sweeps_in_bounds, sweeps_on_left,
+  Spot, bounds_meet, bounds_nest, crossings_add_up, joined_paths_add_up, once_on_joined_path,
+  sides_swap, shares_side, stays_in_bounds, stays_on_left, sweeps_in_bounds, sweeps_on_left,
 }
 import ./subsequence { joined, passes_through }
 import ./view { View }
@@ -241,6 +241,7 @@ fn Corridor.halves(self) -> (Corridor, Corridor)? {
   }
 
   claim if result is some((first, second)) and @is_sound() { @splits_into(first, second) }
+  claim if result is some((first, second)) { first.is_within_reach() and second.is_within_reach() }
 
   var state = @key
   bend = try @choose_bend(edit state)
@@ -264,6 +265,7 @@ fn Corridor.half(self, span: Segment, bounds: Bounds, new_fence: Fence, key: u64
 
   claim result.is_within(self) and identical(result.span, span)
   claim identical(result.bounds, bounds) and result.has_fence(new_fence)
+  claim identical(result.roughness, @roughness)
   claim if @bounds.covers(bounds) { result.is_cut_from(self) }
   claim every fence in result.fences { identical(fence, new_fence) or @has_fence(fence) }
 

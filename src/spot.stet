@@ -87,6 +87,11 @@ pub spec fn Spot.crossing(self, segment: Segment) -> Int {
   ray_crossing(@offset_to(segment.from), @offset_to(segment.to))
 }
 
+// Says whether a spot is on both paths or on neither, and they pass it on the same side.
+pub spec fn Spot.sees_alike(self, a: [Point], b: [Point]) -> Bool {
+  @is_on_path(a) == @is_on_path(b) and @crossings(a) == @crossings(b)
+}
+
 // The path around a ring, and back to its first point.
 pub spec fn closed(ring: [Point]) -> [Point] { ring + ring[..min(ring.size, 1)] }
 

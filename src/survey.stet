@@ -9,7 +9,7 @@ import ./bounds { Bounds }
 import ./bounds_tree { BoundsTree }
 import ./corridor {
   Corridor, Fence, Roughness, bends_of, fence_parts, path_is_included, path_is_simple,
-  path_keeps_its_side, reach,
+  path_keeps_its_side, reach, window_keeps_path,
 }
 import ./divider
 import ./plane { Point, Segment, estimates_are_right, has_nan, precedes }
@@ -133,6 +133,14 @@ pub proof fn edge_avoids_landmark(
     landmark_is_excluded(survey.edges[edge], own, survey.landmarks[landmark], spot)
     path_keeps_its_side(own, view, spot)
   }
+}
+
+pub proof fn window_keeps_edge(survey: Survey, edge: Size, view: View, spot: Spot) {
+  require survey.has_edge(edge), estimates_are_right(), view.shows(spot)
+
+  claim spot.sees_alike(survey.path(edge, view), survey.path(edge, view.without_window()))
+
+  if survey.corridor(edge) is some(own) { window_keeps_path(own, view, spot) }
 }
 
 // Returns none for an edge that stays straight, since its roughness is 0 or there's no room for

@@ -5,6 +5,7 @@ import ./bounds { Bounds }
 import ./corridor { Roughness, reach }
 import ./plane { Segment, is_finite }
 import ./problem { ViewProblem }
+import ./spot { Spot }
 
 // No edge has room for so many bends, so this depth never stops one.
 const any_depth = Size.largest()
@@ -47,4 +48,10 @@ pub spec fn View.refines(self, coarse: View) -> Bool {
     and (if @window is some(own) {
       coarse.window is some(other) and own.has(other.low) and own.has(other.high)
     })
+}
+
+pub spec fn View.without_window(self) -> View { View { ..self, window: none } }
+
+pub spec fn View.shows(self, spot: Spot) -> Bool {
+  if @window is some(window) { spot.is_in(window) }
 }

@@ -29,12 +29,35 @@ pub proof fn crossings_add_up(spot: Spot, first: [Point], second: [Point]) {
   if second.size > 1 { crossings_add_up(spot, first, second[..second.size - 1]) }
 }
 
+pub proof fn joined_paths_add_up(spot: Spot, first: [Point], second: [Point]) {
+  spec whole = first + second[1..]
+
+  require leads_into(first, second)
+
+  claim spot.is_on_path(whole) == (spot.is_on_path(first) or spot.is_on_path(second))
+  claim spot.crossings(whole) == spot.crossings(first) + spot.crossings(second)
+
+  crossings_add_up(spot, first, second)
+  pieces_of_joined_path(spot, first, second)
+  prove every piece in 0..first.size {
+    if spot.is_on_piece(first, piece) { spot.is_on_piece(whole, piece) }
+  }
+
+  prove every piece in 0..second.size {
+    if spot.is_on_piece(second, piece) { spot.is_on_piece(whole, piece + first.size - 1) }
+  }
+}
+
 pub proof fn on_reversed_segment(spot: Spot, segment: Segment) {
   claim spot.is_on(segment.reversed()) == spot.is_on(segment)
 }
 
 pub proof fn on_reversed_path(spot: Spot, path: [Point]) {
-  claim if spot.is_on_path(path.reversed()) { spot.is_on_path(path) }
+  claim spot.is_on_path(path.reversed()) == spot.is_on_path(path)
+
+  prove every piece in 0..path.size {
+    spot.is_on_piece(path, piece) == spot.is_on_piece(path.reversed(), path.size - 2 - piece)
+  }
 }
 
 pub proof fn crossings_reverse(spot: Spot, path: [Point]) {
