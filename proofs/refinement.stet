@@ -13,11 +13,6 @@ proof fn rings_are_kept(map: RoughMap, boundary: Boundary, coarse: View, fine: V
   claim map.keeps_points(boundary, coarse, fine)
 
   ring_is_kept(map, boundary.outline, coarse, fine)
-  prove every hole in boundary.holes {
-    passes_through(map.ring(hole, fine), map.ring(hole, coarse))
-  } by {
-    ring_is_kept(map, hole, coarse, fine)
-  }
 }
 
 proof fn ring_is_kept(map: RoughMap, steps: [Step], coarse: View, fine: View) {

@@ -15,6 +15,8 @@ proof fn window_keeps_rings(map: RoughMap, region: Size, view: View, spot: Spot)
   }
 
   (boundary, shape) = (map.network.boundaries[region], map.network.shapes[region])
+
+  // The outline and each hole are kept alike.
   window_keeps_ring(map, boundary.outline, shape.outline, view, spot)
   prove every i, hole in boundary.holes { map.ring_looks_whole(hole, view, spot) } by {
     window_keeps_ring(map, hole, shape.holes[i], view, spot)
@@ -80,9 +82,7 @@ proof fn window_keeps_step(map: RoughMap, step: Step, end: Point, view: View, sp
   )
   window_keeps_edge(map.survey, step.edge, view, spot)
   on_reversed_path(spot, part)
-  on_reversed_path(spot, all)
   crossings_reverse(spot, part)
-  crossings_reverse(spot, all)
 }
 
 proof fn window_keeps_line(map: RoughMap, edge: Size, detail: F64, window: Window) {

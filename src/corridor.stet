@@ -347,6 +347,8 @@ pub proof fn bends_are_kept(corridor: Corridor, coarse: View, fine: View) {
     bends_are_kept(first, coarse.halved(), fine.halved())
     bends_are_kept(second, coarse.halved(), fine.halved())
     bend = [first.span.to]
+
+    // The first half is joined to the bend, and then both to the second half.
     joined(bends_of(first, fine.halved()), bends_of(first, coarse.halved()), bend, bend)
     joined(
       bends_of(first, fine.halved()) + bend,

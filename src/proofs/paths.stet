@@ -36,16 +36,6 @@ pub proof fn joined_paths_add_up(spot: Spot, first: [Point], second: [Point]) {
 
   claim spot.is_on_path(whole) == (spot.is_on_path(first) or spot.is_on_path(second))
   claim spot.crossings(whole) == spot.crossings(first) + spot.crossings(second)
-
-  crossings_add_up(spot, first, second)
-  pieces_of_joined_path(spot, first, second)
-  prove every piece in 0..first.size {
-    if spot.is_on_piece(first, piece) { spot.is_on_piece(whole, piece) }
-  }
-
-  prove every piece in 0..second.size {
-    if spot.is_on_piece(second, piece) { spot.is_on_piece(whole, piece + first.size - 1) }
-  }
 }
 
 pub proof fn on_reversed_segment(spot: Spot, segment: Segment) {

@@ -22,9 +22,9 @@ pub proof fn window_keeps_path(corridor: Corridor, view: View, spot: Spot) {
   } else if corridor.halves_in(whole) is not none {
     window_is_out_of_reach(corridor, view, spot)
     path_is_included(corridor, view, spot)
-    path_is_included(corridor, whole, spot)
+    path_is_included(corridor, whole, spot)  // So neither path goes through the spot.
     path_keeps_its_side(corridor, view, spot)
-    path_keeps_its_side(corridor, whole, spot)
+    path_keeps_its_side(corridor, whole, spot)  // Both pass it as the straight piece does.
   }
 }
 
