@@ -83,7 +83,8 @@ pub fn roughen<Kind: Copy>(
   tolerance: F64? = none,
 ) -> RoughMap fails Problem {
   // At depth 0, each ring has the corners that it was given, in order, or others of the map's that
-  // are within the tolerance of them. `finer_keeps_coarser` carries that to every depth.
+  // are within the tolerance of them. `finer_keeps_coarser` carries that to every depth, and
+  // `detail_keeps_corners` to every detail.
   claim if succeeds and result.polygons(0) returns straight {
     keeps_corners(straight, regions, tolerance else (largest_coordinate(regions) * 1e-12))
   } by {
@@ -417,6 +418,19 @@ pub proof fn finer_detail_keeps_coarser(
   (before, after) = (view_of(coarse, inner), view_of(fine, outer))
   prove every boundary in map.network.boundaries { map.keeps_points(boundary, before, after) } by {
     rings_are_kept(map, boundary, before, after)
+  }
+}
+
+// At any detail and in any window, a polygon passes through the corners that it has at depth 0.
+pub proof fn detail_keeps_corners(map: RoughMap, detail: F64, window: Window?) {
+  claim if map.polygons_at_detail(detail, window) returns rough
+      and map.polygons(0) returns straight {
+    every shown in rough { is_refinement(shown.polygon, straight[shown.region]) }
+  }
+
+  view = view_of(detail, window)
+  prove every boundary in map.network.boundaries { map.keeps_points(boundary, plain, view) } by {
+    rings_are_kept(map, boundary, plain, view)
   }
 }
 

@@ -43,6 +43,7 @@ pub fn View.halved(self) -> View {
 
 // Says whether this view bends every piece that `coarse` does.
 pub spec fn View.refines(self, coarse: View) -> Bool {
+  if coarse.depth == 0 { return true }
   @depth >= coarse.depth
     and (if @detail is some(own) { coarse.detail is some(other) and own <= other })
     and (if @window is some(own) {
