@@ -1,7 +1,7 @@
 # Notes
 
 ## Open questions
-There are none.
+- **May the time of a window or a click grow with the map, where it needs a very long, rough edge?** It does. An edge's first bend depends on every edge within its reach, so a click in a sea whose four rough sides reach 90,000 regions takes up to 70 ms, and not 0.01. Storing those fences would slow `roughen`, and using fewer would redraw seeds, and both have to stay as they are.
 
 ## Rules that must always hold
 The first four hold at every depth, at every detail and in every window.
@@ -37,5 +37,5 @@ The first four hold at every depth, at every detail and in every window.
 - A ring may touch itself at a corner, but not cross itself there. An outline or a hole may have a slit, which is a border with the same region on both sides.
 - At a detail, a piece is bent where depth bends it, if it's longer than the detail and its reach meets the window, if there is one. Its reach is the rectangle around it, grown by half its length times its roughness. Both are measured in floats.
 - A window includes its sides, and may have no width or height. Nothing is clipped to it.
-- A window gives every region and border that shows in it, in order. It gives no border whose reach misses it, and no region that neither shows nor has an edge whose reach meets it.
+- A window gives every region and border that shows in it, in order. It gives no border whose reach misses it, and no region that neither shows nor has an edge whose reach meets it. Which ones it gives doesn't depend on the detail, and a window that contains it gives them all too.
 - A detail that isn't a finite number above 0 is refused. So is a window that has a number that isn't finite or a low side above its high side, and a point that isn't finite.

@@ -4,7 +4,7 @@ Roughens the straight edges of a polygon map into coastlines and wandering front
 Add it with `stet add PATH/TO/THIS/FOLDER local/rugged`, and then:
 
 ```stet
-import local/rugged { Point, Region }
+import local/rugged { Point, Region, Window }
 
 type Terrain = land | sea
 
@@ -27,6 +27,18 @@ fn main() {
   for polygon in map.polygons(depth: 4) {
     Console.print("{polygon.outline.size} points")  // This prints 19, and then 18.
   }
+
+  // Zoom in on the harbor, and draw it with no piece longer than a pixel.
+  window = Window { low: Point { x: 9.5, y: 3.5 }, high: Point { x: 12.5, y: 6.5 } }
+  pixel = (window.high.x - window.low.x) / 800.0
+  for shown in map.polygons_at_detail(pixel, window) {
+    Console.print("region {shown.region} has {shown.polygon.outline.size} points")
+  }
+
+  // Ask at the same detail, so that a click names the region that's on the screen.
+  if map.region_at_detail(Point { x: 9.9, y: 5.0 }, pixel) is some(region) {
+    Console.print("that's region {region}")  // This is region 0.
+  }
 }
 ```
 
@@ -36,10 +48,18 @@ fn main() {
 | `map.polygons(depth)` | Each region's outline and holes, in the order that you gave the regions. |
 | `map.polygon(region, depth)` | The same for one region, whose number is less than `map.region_count()`. |
 | `map.borders(depth)` | Each edge once, as a line, with the regions on its sides. |
+| `map.polygons_at_detail(detail, window)` | Each region's number and polygon, in order. The window is optional. |
+| `map.borders_at_detail(detail, window)` | The borders of those polygons. The window is optional. |
+| `map.region_at_depth(point, depth)`, `map.region_at_detail(point, detail)` | The number of the region whose polygon, drawn that way, holds the point. It's none outside the map, or in a hole that no region fills. |
+
+The last four calls fail with a `ViewProblem` if a detail isn't a finite number above 0, a window or a point has a number that isn't finite, or a window has a low side above its high side.
 
 - **Regions** can be any shape, and their rings can run either way. A region around an island needs a ring in `holes` for it.
 - **Neighbors needn't list the same corners.** A corner partway along a neighbor's edge is added to that edge. Corners that miss each other or an edge by a rounding error are taken to meet. For a rougher source, such as 32-bit floats, pass a `tolerance` in your map's units. Make it about ten times the gaps that it has to close, and much shorter than most of your edges. No corner moves further than the tolerance. Any gap that's left is treated as outside the map.
 - **Depth** 0 is straight, and each further depth bends every piece in two. So a rough edge has 2^depth pieces, and 4 to 8 suits most pictures. Finer outlines pass through all the points of coarser ones, so you can zoom without the coast jumping.
+- **Detail** is a length in your map's units. Each piece that's longer is bent in two, just where depth bends it, so long and short edges look equally fine. A piece with a roughness of 0, or with no room, stays straight. **A tiny detail with no window fills memory, as a great depth does.** So does one that's tiny beside its window.
+- **A window** is an upright rectangle that includes its sides. Inside it, the picture is exactly the one that you'd get with no window, so tiles join and panning moves nothing. A piece is left straight if its reach misses the window. That's the rectangle around it, grown by half its length times its roughness. You get every region and border that shows, and perhaps some whose edges' reaches only meet the window. Nothing is clipped, so rings are whole and borders run from corner to corner.
+- **A click** is judged exactly. On a border or a corner, it goes to the lowest-numbered region that touches it.
 
 To see it draw an island, build the demo with `stet build demo/main.stet -o tmp/demo`, and run `tmp/demo > island.svg`. `tmp/demo 0` draws the plain polygons, and `tmp/demo 6 42` another island in more detail.
 
@@ -48,16 +68,19 @@ Each edge gets a corridor: a rectangle around it, less what's beyond a fence bet
 
 A map of 100,000 regions takes under 2 seconds to check, and 4 more to draw at depth 4, which is 10 million points. Edges that are all within reach of each other cost the square of their number: 2,000 long, thin stripes take 10 seconds.
 
-## What's proved
-These hold at every depth, for every call that returns. The claims are in promises.stet and rugged.stet. They're about the whole of each line, in exact arithmetic, and not only its points.
+A window or a click only bends the pieces that reach it. On a grid of 90,000 squares, a window with 25,000 points takes 25 ms and a click about 0.01 ms, much as on a grid of 100. But bending an edge at all takes a fence for each edge within its reach. If that grid is an island in a sea with four long, rough sides, each click or window that's in the sea, or at its shore, takes 30 to 90 ms. Giving such sides more corners, or a roughness of 0, avoids that.
 
-**The first three assume one thing, which is only tested.** A point's side of a line is first estimated in floats, with a known bound on the error. The proofs assume that an estimate is right when it's clear of that bound. The exact arithmetic for the other cases is proved.
+## What's proved
+These hold at every depth, at every detail and in every window, for every call that returns. The claims are in promises.stet and rugged.stet. They're about the whole of each line, in exact arithmetic, and not only its points.
+
+**The first four assume one thing, which is only tested.** A point's side of a line is first estimated in floats, with a known bound on the error. The proofs assume that an estimate is right when it's clear of that bound. The exact arithmetic for the other cases is proved.
 
 - **Borders never cross.** Two borders only meet at an end of both, and no border crosses or touches itself. Every piece of a polygon's outline or holes lies along a border.
 - **Landmarks stay in their regions.** A landmark is never on a border, and it's inside just the regions that it's inside at depth 0. That it starts inside its own region is checked by each call of `roughen`, and that check is only tested.
 - **Neighbors stay sealed.** If two sides of the polygons at depth 0 have more than an end in common, they get exactly the same points, and so does their line in `borders`. That your neighbors' sides still come together once nearby corners have been joined is only tested.
+- **A window doesn't change the picture inside it.** There, each polygon that it gives covers the same ground and has the same rim as with no window, and each border that it gives takes the same course. That it gives all those that show is only tested.
 - **Your corners are kept.** Each ring passes in order through the corners that you gave it, leaving out repeats in a row. A corner either stays put or becomes another of your corners that's within the tolerance. At depth 0, a ring has no point that isn't one of the map's corners. Measuring that distance, working out the default tolerance and choosing which corners an edge gains from its neighbors are only tested.
-- **A finer polygon passes through all the points of a coarser one,** in the same order.
+- **A finer polygon passes through all the points of a coarser one,** in the same order. That goes for a greater depth, and for a smaller detail in the same window or one that contains it. That the finer drawing still includes the region is only tested.
 
 Bends and fences are proposed in rounded arithmetic, and each is checked as it's made. A piece stays straight if none passes. The proofs show that those checks are enough: an edge has a fence for every edge and landmark within its reach, all of it stays in its corridor, and two corridors only meet at a shared corner.
 
@@ -66,6 +89,10 @@ Bends and fences are proposed in rounded arithmetic, and each is checked as it's
 - That overlapping regions and twisted rings are refused, and the reason that each refusal gives. It's proved that no map with crossing edges is accepted, but not that none has one region lying inside another.
 - That regions never come to overlap in that way either, as they would if a coast swallowed an islet whole.
 - That each edge gets the roughness for its two kinds, and that `borders` names the right regions for it.
+- That a detail bends just the pieces that it should, and that a window gives the right regions and borders, once each and in order. They're compared with a plain model, and with the whole map.
+- That a click names the right region. It's compared with an exact search of the polygons, on and beside corners, bends and pieces.
+- That bad details, windows and points are refused, and good ones accepted.
+- That a window or a click takes about as long on a large map as on a small one, which test/viewer.stet times.
 - That a tolerance closes the gaps between neighbors, and opens none. It's tried on maps of shaken cells and sharp-tipped fields, on borders whose corners are pulled in every direction, and on a wall of bricks in 32-bit floats. One that's barely wider than the gaps can leave a sliver open, or have a good map refused. A good map can also be refused where several different corners are about a tolerance apart, or a tip is narrower than a third of the tolerance.
 - That a seed draws the same outlines from one version to the next. tests/pinned.tests has some, to the last bit.
 

@@ -3,6 +3,8 @@
 //
 //     map = rugged.roughen(regions, (kind, other) => if kind == other { 0.3 } else { 0.9 }, seed: 7)
 //     for polygon in map.polygons(depth: 5) { draw(polygon.outline, polygon.holes) }
+//
+// A viewer that pans and zooms wants `polygons_at_detail` and `region_at_detail` instead.
 
 pub module
 

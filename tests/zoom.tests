@@ -82,10 +82,10 @@ fn lakeland() -> List<Region<Int>> {
   ]
 }
 
-// No piece at this depth is as long as the details that the model is tried at, if it can be bent.
+// The model panics if a detail needs more depth than this.
 const model_depth = 9
 
-// Returns one border's line at each depth, for each border.
+// For each border, returns its line at each depth.
 pub fn lines_by_depth(map: RoughMap) -> List<List<List<Point>>> {
   drawn = List.filled_by(model_depth + 1, depth => map.borders(depth))
   List.filled_by(drawn[0].size, i => drawn.map(borders => borders[i].points))
