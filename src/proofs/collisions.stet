@@ -106,7 +106,7 @@ proof fn offsets_collide(a: Offset, b: Offset, c: Offset, d: Offset) {
   zero_is_between(a, b)  // The spot is at zero, and it's on both segments.
   zero_is_between(c, d)  // So an end of either that's at zero is on the other.
   if not (a.is_zero() or b.is_zero() or c.is_zero() or d.is_zero()) {
-    turn_through_zero(a, b, c)
+    turn_through_zero(a, b, c)  // Neither segment ends at zero, so it is inside both.
     turn_through_zero(a, b, d)  // Each end of one segment is judged against the other.
     turn_through_zero(c, d, a)  // The same goes with the segments swapped.
     turn_through_zero(c, d, b)  // So all four turns are zero, or each pair differs in sign.
