@@ -1,10 +1,10 @@
 # Notes
 
 ## Open questions
-- **May the time of a window or a click grow with the map, where it needs a very long, rough edge?** It does. An edge's first bend depends on every edge within its reach, so a click in a sea whose four rough sides reach 90,000 regions takes up to 70 ms, and not 0.01. Storing those fences would slow `roughen`, and using fewer would redraw seeds, and both have to stay as they are.
+- **What should happen where rounding a bend would break a rule?** The nearest number can be on or across another border, or past a landmark. Rules 3 and 4 come first, so such a bend is treated like any other that doesn't fit: another is tried, on the other side and closer in, and rounded in its turn. If none fits, the piece is left straight. Giving up at once would leave more pieces straight.
 
 ## Rules that must always hold
-The first four hold at every depth, at every detail and in every window.
+The first four hold at every depth, at every detail and in every window, with or without places.
 
 1. Two neighbors get exactly the same points along their common border, so there's never a gap or an overlap between them.
 2. My corners and junctions never move.
@@ -15,6 +15,8 @@ The first four hold at every depth, at every detail and in every window.
 7. A map that can't keep these rules, such as one whose regions overlap, is refused with the reason.
 8. Inside a window, the picture is exactly the one that I'd get at that detail with no window.
 9. A click names the region whose polygon, drawn at that depth or detail, holds the point, judged exactly. On a border or a corner, it names the lowest-numbered region that touches the point.
+10. With places given, every bend has at most that many decimal places.
+11. Without places, each seed draws just what it always has, and as fast.
 
 ## Other rules
 - Each region has a kind, of the caller's own type, and a border's kind is the pair of kinds on its two sides. The outside of the map counts as a side. One border can't be singled out, except by giving its regions kinds of their own.
@@ -39,3 +41,9 @@ The first four hold at every depth, at every detail and in every window.
 - A window includes its sides, and may have no width or height. Nothing is clipped to it.
 - A window gives every region and border that shows in it, in order. It gives no border whose reach misses it, and no region that neither shows nor has an edge whose reach meets it. Which ones it gives doesn't depend on the detail, and a window that contains it gives them all too.
 - A detail that isn't a finite number above 0 is refused. So is a window that has a number that isn't finite or a low side above its high side, and a point that isn't finite.
+- A window or a click may take longer where it needs a very long, rough edge, since that edge's first bend depends on every edge within its reach.
+- A map's places are from 0 to 9, and any other number is refused. Every way of drawing or clicking that map uses the same rounded bends.
+- Each coordinate of a bend becomes the float nearest to the nearest decimal with that many places, and a zero has no minus sign. The halves are bent from the rounded point.
+- A tie goes away from zero. It's judged by the float's exact value, so 0.125 becomes 0.13, but the float that prints as 2.675 is a little less, and becomes 2.67.
+- Places don't round corners, landmarks, windows or clicks.
+- A rounded bend has to fit in the same room as any other: within its piece's reach, and in its own share of the space beside each border and landmark. So pieces stop bending when they're about one last place long, and a longer one may stay straight if its room is narrower than that.
