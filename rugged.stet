@@ -18,6 +18,7 @@ import ./src/network { Boundary, Edge, Network, Step, are_distinct, rings_of, ru
 import ./src/overlaps { only_meet_at_ends, refuse_overlaps, refuse_twisted_rings }
 import ./src/plane { estimates_are_right, has_nan }
 import ./src/problem { max_coordinate }
+import ./src/rounding { Places }
 import ./src/spot {
   Spot, closed, crossings_reverse, joined_paths_add_up, on_reversed_path, on_reversed_segment,
 }
@@ -60,7 +61,7 @@ fn Window.bounds(self) -> Bounds { Bounds { low: @low, high: @high } }
 pub data RegionPolygon { region: Size, polygon: Polygon }
 
 // A map whose borders can be drawn at any depth. At depth 0 they're straight, and each further
-// depth bends every piece in two, unless its roughness is 0 or it has no room left for a float.
+// depth bends every piece in two, unless its roughness is 0 or it has no room left for a bend.
 pub type RoughMap { network: Network, locator: Locator, survey: Survey }
   claim @network.is_traced() and are_distinct(@network.edges)
   claim if estimates_are_right() { only_meet_at_ends(@network.edges) }
@@ -78,11 +79,15 @@ pub type RoughMap { network: Network, locator: Locator, survey: Survey }
 // moves further than that. By default, it only covers rounding errors. For a rougher map, make it
 // about ten times the gaps that it has to close. The two sides of a sharp tip or notch are left
 // apart, unless they're much closer than the tolerance.
+//
+// With `places`, from 0 to 9, each bend is rounded to that many decimal places. Corners aren't. A
+// piece that has no room for a rounded bend is left straight.
 pub fn roughen<Kind: Copy>(
   regions: [Region<Kind>],
   roughness: fn(Kind, Kind?) -> F64,
   seed: Int = 0,
   tolerance: F64? = none,
+  places: Int? = none,
 ) -> RoughMap fails Problem {
   // At depth 0, each ring has the corners that it was given, in order, or others of the map's that
   // are within the tolerance of them. `finer_keeps_coarser` carries that to every depth, and
@@ -103,6 +108,7 @@ pub fn roughen<Kind: Copy>(
   largest = largest_coordinate(regions)
   slack = tolerance else (largest * relative_tolerance)
   if not (slack >= 0.0 and slack.is_finite()) { fail :bad_tolerance }
+  checked_places = places.map(count => Places.of(count) else fail Problem.bad_places)
 
   network = Network(regions.map(region => region.polygon()), slack)
   locator = Locator(network.edges)
@@ -115,7 +121,7 @@ pub fn roughen<Kind: Copy>(
     roughness: roughness_of(edge, regions, roughness),
   })
 
-  RoughMap { network, locator, survey: Survey(edges, landmarks, seed) }
+  RoughMap { network, locator, survey: Survey(edges, landmarks, seed, checked_places) }
 }
 
 // Returns each region's polygon, in the order that the regions were given. Every ring starts at

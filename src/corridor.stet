@@ -14,6 +14,7 @@ import splitmix
 import ./bounds { Bounds }
 import ./divider
 import ./plane { Point, Segment, estimates_are_right, turned_right }
+import ./rounding { Places, rounded }
 import ./spot {
   Spot, bounds_meet, bounds_nest, crossings_add_up, joined_paths_add_up, once_on_joined_path,
   sides_swap, shares_side, stays_in_bounds, stays_on_left, sweeps_in_bounds, sweeps_on_left,
@@ -44,6 +45,7 @@ pub type Corridor {
   pub readonly roughness: Roughness,
   pub readonly bounds: Bounds,
   pub readonly fences: List<Fence>,
+  pub readonly places: Places?,
   // Each piece has its own random numbers, so its bend is the same however deep the drawing goes.
   key: u64,
 }
@@ -62,6 +64,7 @@ pub fn Corridor.new(
   roughness: Roughness,
   seed: Int,
   take fences: List<Fence>,
+  places: Places? = none,
 ) -> Corridor {
   claim identical(result.span, span) and identical(result.bounds, reach(span, roughness))
   claim identical(result.fences, fences) and identical(result.roughness, roughness)
@@ -71,7 +74,8 @@ pub fn Corridor.new(
     key = splitmix.next(edit key) ^ coordinate.bits()
   }
 
-  Corridor { span, roughness, bounds: reach(span, roughness), fences, key: splitmix.mix(key) }
+  bounds = reach(span, roughness)
+  Corridor { span, roughness, bounds, fences, places, key: splitmix.mix(key) }
 }
 
 // Says whether the edge may go through a point: it's in the rectangle, and it's on the near side
@@ -271,10 +275,11 @@ fn Corridor.half(self, span: Segment, bounds: Bounds, new_fence: Fence, key: u64
 
   var fences = @fences.filter(fence => fence.obstacle.overlaps(bounds))
   fences.push(new_fence)
-  Corridor { span, roughness: @roughness, bounds, fences, key }
+  Corridor { span, roughness: @roughness, bounds, fences, places: @places, key }
 }
 
-// Returns none if the corridor is too narrow to hold a float near its middle.
+// Returns none if the corridor is too narrow to hold a float near its middle, or one with few
+// enough places. A bend is rounded before it's checked, since rounding can take it across a fence.
 fn Corridor.choose_bend(self, edit state: u64) -> Point? {
   claim if result is some(bend) { @permits(bend) and @is_clear(bend) }
 
@@ -282,12 +287,13 @@ fn Corridor.choose_bend(self, edit state: u64) -> Point? {
   middle = @span.from + along * (0.5 + max_slide * signed_fraction(edit state))
   var offset = turned_right(along) * (@roughness * max_offset * signed_fraction(edit state))
   for _ in 0..max_tries {
-    bend = middle + offset
+    bend = rounded(middle + offset, @places)
     if @has(middle + offset / share_of_room) and @has(bend) { return bend }
     offset = offset * retreat
   }
 
-  if @has(middle) { middle } else { none }
+  last_resort = rounded(middle, @places)
+  if @has(last_resort) { last_resort } else { none }
 }
 
 fn Corridor.has(self, point: Point) -> Bool {

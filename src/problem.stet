@@ -21,6 +21,8 @@ pub type Problem =
   | one_sided_roughness(region: Size, neighbor: Size)
   // The tolerance is negative, infinite or NaN.
   | bad_tolerance
+  // The number of decimal places isn't from 0 to 9.
+  | bad_places
 
 Problem is Shown {
   fn text(self) -> Text {
@@ -39,6 +41,7 @@ Problem is Shown {
       :one_sided_roughness(region, neighbor) =>
         "the roughness between regions {region} and {neighbor} depends on which kind is first"
       :bad_tolerance => "the tolerance has to be finite, and at least 0"
+      :bad_places => "the number of decimal places has to be from 0 to 9"
     }
   }
 }

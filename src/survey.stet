@@ -13,6 +13,7 @@ import ./corridor {
 }
 import ./divider
 import ./plane { Point, Segment, estimates_are_right, has_nan, precedes }
+import ./rounding { Places }
 import ./spot {
   Spot, bounds_meet, shares_bounds, shares_side, sides_swap, stays_in_bounds, stays_on_left,
 }
@@ -28,6 +29,7 @@ pub type Survey {
   pub readonly landmarks: List<Point>,
   landmark_tree: BoundsTree,
   seed: Int,
+  pub readonly places: Places?,
 }
   claim @reaches.items.size == @edges.size and @landmark_tree.items.size == @landmarks.size
   claim every i, edge in @edges { identical(@reaches.items[i], edge.reach()) }
@@ -36,12 +38,17 @@ pub type Survey {
   }
 
 // The edges mustn't collide with each other or with a landmark.
-pub fn Survey.new(take edges: List<RoughEdge>, take landmarks: List<Point>, seed: Int) -> Survey {
+pub fn Survey.new(
+  take edges: List<RoughEdge>,
+  take landmarks: List<Point>,
+  seed: Int,
+  places: Places? = none,
+) -> Survey {
   claim identical(result.edges, edges) and identical(result.landmarks, landmarks)
 
   reaches = BoundsTree(edges.map(edge => edge.reach()))
   landmark_tree = BoundsTree(landmarks.map(Bounds.of_point))
-  Survey { edges, reaches, landmarks, landmark_tree, seed }
+  Survey { edges, reaches, landmarks, landmark_tree, seed, places }
 }
 
 // Returns the position of each edge whose reach meets the area, in no particular order.
@@ -152,7 +159,7 @@ pub fn Survey.corridor(self, position: Size) -> Corridor? {
 
   edge = @edges[position]
   if edge.roughness == 0.0 { return none }
-  Corridor(edge.span, edge.roughness, @seed, try @fences_around(edge))
+  Corridor(edge.span, edge.roughness, @seed, try @fences_around(edge), @places)
 }
 
 fn Survey.fences_around(self, edge: RoughEdge) -> List<Fence>? {

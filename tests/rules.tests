@@ -29,7 +29,7 @@ pub fn expect_rules(regions: [Region<Int>], map: RoughMap, depth: Size) {
 }
 
 // Adds landmarks that are between a tenth and a billionth of an edge's length from it.
-fn with_close_landmarks(take region: Region<Int>, edit rng: random.Rng) -> Region<Int> {
+pub fn with_close_landmarks(take region: Region<Int>, edit rng: random.Rng) -> Region<Int> {
   polygon = Polygon { outline: region.outline, holes: region.holes }
   for i, from in polygon.outline {
     along = polygon.outline[(i + 1) % polygon.outline.size] - from

@@ -5,15 +5,16 @@ import ./judge
 import ./rules
 import ./shapes { point, rectangle, ring }
 
-pub fn triangle() -> RoughMap {
-  roughen([Region { kind: 0, outline: ring([(0, 0), (8, 0), (4, 6)]) }], (_, _) => 0.9, seed: 7)
+pub fn triangle(places: Int? = none) -> RoughMap {
+  outline = ring([(0, 0), (8, 0), (4, 6)])
+  roughen([Region { kind: 0, outline }], (_, _) => 0.9, seed: 7, places: places)
 }
 
 // This is README's example.
-pub fn harbor() -> RoughMap {
+pub fn harbor(places: Int? = none) -> RoughMap {
   land = Region { kind: 0, outline: rectangle(0, 0, 10, 10), landmarks: [Point { x: 9.9, y: 5.0 }] }
   sea = Region { kind: 1, outline: ring([(10, 0), (20, 5), (10, 10)]) }
-  roughen([land, sea], (_, other) => if other is none { 0.0 } else { 0.9 }, seed: 7)
+  roughen([land, sea], (_, other) => if other is none { 0.0 } else { 0.9 }, seed: 7, places: places)
 }
 
 pub fn polygons_at(map: RoughMap, detail: F64) -> List<Polygon> {
