@@ -1,4 +1,5 @@
-// Roughens a map of 100,000 regions, checks it, and prints how long each part took.
+// Roughens a map of 100,000 regions, with and without decimal places, checks it, and prints how
+// long each part took.
 
 import math
 import rugged { Point, Polygon, Region }
@@ -22,12 +23,9 @@ fn roughness(_kind: Bool, other: Bool?) -> F64 {
   if other is none { 0.0 } else { 1.0 }
 }
 
-fn main() {
-  regions = voronoi.cells(columns, rows, 1)
-    .map(cell => Region { kind: true, outline: cell.outline, landmarks: [cell.site] })
-
+fn check(regions: [Region<Bool>], places: Int?) {
   start = Clock.monotonic()
-  map = rugged.roughen(regions, roughness)
+  map = rugged.roughen(regions, roughness, places: places)
   surveyed = Clock.monotonic()
   polygons = map.polygons(depth)
   Console.print("{regions.size} regions were surveyed in {surveyed - start}")
@@ -42,4 +40,13 @@ fn main() {
   coarse = map.polygons(1)
   rough = List.filled_by(regions.size, i => Region { ..regions[i], outline: coarse[i].outline })
   _ = rugged.roughen(rough, roughness, tolerance: 0.0)
+}
+
+fn main() {
+  regions = voronoi.cells(columns, rows, 1)
+    .map(cell => Region { kind: true, outline: cell.outline, landmarks: [cell.site] })
+
+  check(regions, places: none)
+  Console.print("With 2 places:")
+  check(regions, places: 2)
 }

@@ -75,7 +75,8 @@ fn expect_clicks(map: RoughMap, depth: Size, detail: F64, seed: Int) {
 test "a click names the first region whose polygon holds it" {
   seed = each(0..12)
   (depth, detail) = each((0, 2.0), (1, 0.7), (4, 0.2))
-  expect_clicks(roughen(awkward_regions(seed), rules.roughness, seed), depth, detail, seed)
+  map = roughen(awkward_regions(seed), rules.roughness, seed, places: each(none, 0, 1))
+  expect_clicks(map, depth, detail, seed)
 }
 
 test "a click names the right one of many long stripes, or the gap between them" {
@@ -85,7 +86,7 @@ test "a click names the right one of many long stripes, or the gap between them"
     Region { kind: Int(i), outline: ring([(foot, 0), (head, 0), (head + 50, 70), (foot + 50, 70)]) }
   })
 
-  expect_clicks(roughen(regions, rules.wild, seed), 4, 5.0, seed)
+  expect_clicks(roughen(regions, rules.wild, seed, places: each(none, 0)), 4, 5.0, seed)
 }
 
 // Floats are an eighth apart here, so many clicks are exactly on a piece or on a fence.

@@ -44,8 +44,8 @@ test "a seed draws the coast that it always has" {
 }
 
 // Returns the fingerprints of the polygons and of the borders.
-fn drawn_by(seed: Int) -> (u64, u64) {
-  map = roughen(province(), roughness, seed)
+fn drawn_by(seed: Int, places: Int? = none) -> (u64, u64) {
+  map = roughen(province(), roughness, seed, places: places)
   rings = map.polygons(7).flat_map(polygon => [polygon.outline] + polygon.holes)
   (fingerprint(rings), fingerprint(map.borders(7).map(border => border.points)))
 }
@@ -56,3 +56,6 @@ test drawn_by {
   -1              => (0x394f_c75f_9a96_8c27, 0x428d_4d18_2e10_1440)
   Int.max_value() => (0x2e42_825f_879f_0be1, 0x2363_1971_15d4_02a7)
 }
+
+expect drawn_by(1, places: 0) == (0x46e8_0cdd_ac3f_1810, 0x831c_a8f7_2e16_fb0a)
+expect drawn_by(1, places: 2) == (0x1b15_ad3c_25ab_0247, 0x89f2_64c2_1155_8525)

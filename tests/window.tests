@@ -110,7 +110,7 @@ fn is_in_reach(window: Window, straight: Border, regions: [Region<Int>]) -> Bool
 test "a window gives the borders that show, bent only where their reach meets it" {
   (seed, detail) = (each(0..9), 0.3)
   regions = awkward_regions(seed)
-  map = roughen(regions, rules.roughness, seed)
+  map = roughen(regions, rules.roughness, seed, places: each(none, 0, 1))
   (whole, lines) = (map.borders_at_detail(detail), zoom.lines_by_depth(map))
   var rng = random.new(seed)
   for _ in 0..40 {
@@ -139,7 +139,7 @@ test "a window gives the borders that show, bent only where their reach meets it
 test "a window gives the regions that show, and they look as they do with no window" {
   (seed, detail) = (each(0..9), each(1.0, 0.2))
   regions = awkward_regions(seed)
-  map = roughen(regions, rules.roughness, seed)
+  map = roughen(regions, rules.roughness, seed, places: each(none, 0, 1))
   (whole, straight) = (polygons_at(map, detail), map.borders(0))
   var rng = random.new(seed)
   for _ in 0..40 {
@@ -168,7 +168,7 @@ test "a window gives the regions that show, and they look as they do with no win
 test "the rules hold in every window, and a finer view of a wider one keeps its points" {
   seed = each(0..9)
   regions = awkward_regions(seed)
-  map = roughen(regions, rules.roughness, seed)
+  map = roughen(regions, rules.roughness, seed, places: each(none, 0, 1))
   straight = map.polygons(0)
   var rng = random.new(seed)
   for _ in 0..8 {

@@ -107,7 +107,7 @@ pub fn model(
 
 test "a border is bent where depth bends it, while its pieces are longer than the detail" {
   seed = each(0..9)
-  map = roughen(awkward_regions(seed), rules.roughness, seed)
+  map = roughen(awkward_regions(seed), rules.roughness, seed, places: each(none, 0, 1))
   (straight, lines) = (map.borders(0), lines_by_depth(map))
   for detail in [9.0, 1.0, 0.3] {
     expect map.borders_at_detail(detail) == List.filled_by(straight.size, i => {
@@ -121,7 +121,7 @@ test "a border is bent where depth bends it, while its pieces are longer than th
 test "the rules hold at every detail" {
   seed = each(0..9)
   regions = awkward_regions(seed)
-  map = roughen(regions, rules.roughness, seed)
+  map = roughen(regions, rules.roughness, seed, places: each(none, 0, 1))
   var coarse = map.polygons(0)
   for detail in [4.0, 1.0, 0.4, 0.1] {
     expect map.polygons_at_detail(detail).map(shown => shown.region)
