@@ -208,6 +208,33 @@ internal proof fn window_keeps_borders(map: RoughMap, detail: F64, window: Windo
   }
 }
 
+// At any depth, each point between a border's corners has no more than the map's decimal places.
+// So has each point of a polygon, unless it's one of the map's corners.
+internal proof fn bends_have_their_places(map: RoughMap, depth: Size) {
+  claim if map.borders(depth) returns borders {
+    every border in borders { map.has_rounded_line(border.points) }
+  }
+
+  claim if map.polygons(depth) returns polygons {
+    every polygon in polygons { map.has_rounded_rings(polygon) }
+  }
+
+  view_is_rounded(map, View { depth })
+}
+
+// The same goes at any detail, and in any window.
+internal proof fn bends_have_their_places_at_detail(map: RoughMap, detail: F64, window: Window?) {
+  claim if map.borders_at_detail(detail, window) returns borders {
+    every border in borders { map.has_rounded_line(border.points) }
+  }
+
+  claim if map.polygons_at_detail(detail, window) returns polygons {
+    every shown in polygons { map.has_rounded_rings(shown.polygon) }
+  }
+
+  view_is_rounded(map, view_of(detail, window))
+}
+
 // So what's proved of `polygon` holds of `polygons` too.
 internal proof fn polygons_agree(map: RoughMap, region: Size, depth: Size) {
   require region < map.region_count()
@@ -219,6 +246,24 @@ internal proof fn polygons_agree(map: RoughMap, region: Size, depth: Size) {
 
 spec fn RoughMap.has_landmark(self, point: Point) -> Bool {
   any landmark in @survey.landmarks { identical(landmark, point) }
+}
+
+spec fn RoughMap.has_rounded_line(self, line: [Point]) -> Bool {
+  every i in 1..line.size - 1 { is_rounded(line[i], @survey.places) }
+}
+
+spec fn RoughMap.has_rounded_rings(self, polygon: Polygon) -> Bool {
+  @has_rounded_ring(polygon.outline) and every hole in polygon.holes { @has_rounded_ring(hole) }
+}
+
+spec fn RoughMap.has_rounded_ring(self, ring: [Point]) -> Bool {
+  every point in ring { @has_corner(point) or is_rounded(point, @survey.places) }
+}
+
+spec fn RoughMap.has_corner(self, point: Point) -> Bool {
+  any edge in @network.edges {
+    identical(point, edge.span.from) or identical(point, edge.span.to)
+  }
 }
 
 spec fn only_meet_at_an_end(spot: Spot, a: [Point], b: [Point]) -> Bool {

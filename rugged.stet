@@ -8,17 +8,17 @@
 
 pub module
 
-part promises, proofs/corners, proofs/outlines, proofs/refinement, proofs/windows
+part promises, proofs/corners, proofs/outlines, proofs/places, proofs/refinement, proofs/windows
 
 import ./src/bounds { Bounds }
-import ./src/corridor { Roughness, bends_are_kept }
+import ./src/corridor { Roughness, bends_are_kept, bends_are_rounded }
 import ./src/finder { Finder }
 import ./src/locator { Locator, is_off_edges }
 import ./src/network { Boundary, Edge, Network, Step, are_distinct, rings_of, runs_along }
 import ./src/overlaps { only_meet_at_ends, refuse_overlaps, refuse_twisted_rings }
 import ./src/plane { estimates_are_right, has_nan }
 import ./src/problem { max_coordinate }
-import ./src/rounding { Places }
+import ./src/rounding { Places, is_rounded }
 import ./src/spot {
   Spot, closed, crossings_reverse, joined_paths_add_up, on_reversed_path, on_reversed_segment,
 }
@@ -103,6 +103,11 @@ pub fn roughen<Kind: Copy>(
     every region in regions {
       every landmark in region.landmarks { result.has_landmark(landmark) }
     }
+  }
+
+  // So `bends_have_their_places` is about the places that were given.
+  claim if succeeds and places is some(given) {
+    result.survey.places is some(kept) and kept == given
   }
 
   largest = largest_coordinate(regions)

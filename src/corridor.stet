@@ -14,7 +14,7 @@ import splitmix
 import ./bounds { Bounds }
 import ./divider
 import ./plane { Point, Segment, estimates_are_right, turned_right }
-import ./rounding { Places, rounded }
+import ./rounding { Places, is_rounded, rounded }
 import ./spot {
   Spot, bounds_meet, bounds_nest, crossings_add_up, joined_paths_add_up, once_on_joined_path,
   sides_swap, shares_side, stays_in_bounds, stays_on_left, sweeps_in_bounds, sweeps_on_left,
@@ -68,6 +68,7 @@ pub fn Corridor.new(
 ) -> Corridor {
   claim identical(result.span, span) and identical(result.bounds, reach(span, roughness))
   claim identical(result.fences, fences) and identical(result.roughness, roughness)
+  claim result.places == places
 
   var key = u64.wrap(seed)
   for coordinate in [span.from.x, span.from.y, span.to.x, span.to.y] {
@@ -246,6 +247,9 @@ fn Corridor.halves(self) -> (Corridor, Corridor)? {
 
   claim if result is some((first, second)) and @is_sound() { @splits_into(first, second) }
   claim if result is some((first, second)) { first.is_within_reach() and second.is_within_reach() }
+  claim if result is some((first, second)) {
+    is_rounded(first.span.to, @places) and first.places == @places and second.places == @places
+  }
 
   var state = @key
   bend = try @choose_bend(edit state)
@@ -269,7 +273,7 @@ fn Corridor.half(self, span: Segment, bounds: Bounds, new_fence: Fence, key: u64
 
   claim result.is_within(self) and identical(result.span, span)
   claim identical(result.bounds, bounds) and result.has_fence(new_fence)
-  claim identical(result.roughness, @roughness)
+  claim identical(result.roughness, @roughness) and result.places == @places
   claim if @bounds.covers(bounds) { result.is_cut_from(self) }
   claim every fence in result.fences { identical(fence, new_fence) or @has_fence(fence) }
 
@@ -281,7 +285,9 @@ fn Corridor.half(self, span: Segment, bounds: Bounds, new_fence: Fence, key: u64
 // Returns none if the corridor is too narrow to hold a float near its middle, or one with few
 // enough places. A bend is rounded before it's checked, since rounding can take it across a fence.
 fn Corridor.choose_bend(self, edit state: u64) -> Point? {
-  claim if result is some(bend) { @permits(bend) and @is_clear(bend) }
+  claim if result is some(bend) {
+    @permits(bend) and @is_clear(bend) and is_rounded(bend, @places)
+  }
 
   along = @span.to - @span.from
   middle = @span.from + along * (0.5 + max_slide * signed_fraction(edit state))
@@ -340,6 +346,16 @@ proof fn bends_are_permitted(corridor: Corridor, view: View) {
   if corridor.halves_in(view) is some((first, second)) {
     bends_are_permitted(first, view.halved())
     bends_are_permitted(second, view.halved())
+  }
+}
+
+pub proof fn bends_are_rounded(corridor: Corridor, view: View) {
+  claim every point in bends_of(corridor, view) { is_rounded(point, corridor.places) }
+  decreases view.depth
+
+  if corridor.halves_in(view) is some((first, second)) {
+    bends_are_rounded(first, view.halved())
+    bends_are_rounded(second, view.halved())
   }
 }
 

@@ -45,6 +45,7 @@ pub fn Survey.new(
   places: Places? = none,
 ) -> Survey {
   claim identical(result.edges, edges) and identical(result.landmarks, landmarks)
+  claim result.places == places
 
   reaches = BoundsTree(edges.map(edge => edge.reach()))
   landmark_tree = BoundsTree(landmarks.map(Bounds.of_point))
@@ -209,6 +210,7 @@ fn line_between(own: Segment, other: Segment) -> Segment? {
 spec fn Survey.is_corridor_for(self, edge: RoughEdge, found: Corridor) -> Bool {
   identical(found.span, edge.span)
     and identical(found.roughness, edge.roughness)
+    and found.places == @places
     and identical(found.bounds, edge.reach())
     and @fences_off_all(edge, found.fences)
     and if estimates_are_right() and not edge.span.has_nan() { found.is_sound() }
