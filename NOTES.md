@@ -46,4 +46,4 @@ The first four hold at every depth, at every detail and in every window, with or
 - Each coordinate of a bend becomes the float nearest to the nearest decimal with that many places, and a zero has no minus sign. The halves are bent from the rounded point.
 - A tie goes away from zero. It's judged by the float's exact value, so 0.125 becomes 0.13, but the float that prints as 2.675 is a little less, and becomes 2.67.
 - Places don't round corners, landmarks, windows or clicks.
-- A rounded bend has to fit in the same room as any other: within its piece's reach, and in its own share of the space beside each border and landmark. So pieces stop bending when they're about one last place long, and a longer one may stay straight if its room is narrower than that.
+- A rounded bend has to fit in the same room as any other: within its piece's reach, and in its own share of the space beside each border and landmark. So pieces stop bending when they're a few last places long, and a longer one may stay straight if its room is only about one wide.

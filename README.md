@@ -39,12 +39,17 @@ fn main() {
   if map.region_at_detail(Point { x: 9.9, y: 5.0 }, pixel) is some(region) {
     Console.print("that's region {region}")  // This is region 0.
   }
+
+  // For shorter numbers in a saved map, round each bend to 2 decimal places.
+  short = rugged.roughen([land, sea], roughness, seed: 7, places: 2)
+  bend = short.polygon(0, depth: 1).outline[2]
+  Console.print("{bend.x},{bend.y}")  // This prints 11.99,5.1.
 }
 ```
 
 | Call | What it returns |
 |-|-|
-| `roughen(regions, roughness, seed, tolerance)` | A `RoughMap`. The last two are optional. It fails with a `Problem` if regions overlap, a landmark is outside its region or a number is out of range. |
+| `roughen(regions, roughness, seed, tolerance, places)` | A `RoughMap`. The last three are optional. It fails with a `Problem` if regions overlap, a landmark is outside its region or a number is out of range. |
 | `map.polygons(depth)` | Each region's outline and holes, in the order that you gave the regions. |
 | `map.polygon(region, depth)` | The same for one region, whose number is less than `map.region_count()`. |
 | `map.borders(depth)` | Each edge once, as a line, with the regions on its sides. |
@@ -60,6 +65,7 @@ The last four calls fail with a `ViewProblem` if a detail isn't a finite number 
 - **Detail** is a length in your map's units. Each piece that's longer is bent in two, just where depth bends it, so long and short edges look equally fine. A piece with a roughness of 0, or with no room, stays straight. **A tiny detail with no window fills memory, as a great depth does.** So does one that's tiny beside its window.
 - **A window** is an upright rectangle that includes its sides. Inside it, the picture is exactly the one that you'd get with no window, so tiles join and panning moves nothing. A piece is left straight if its reach misses the window. That's the rectangle around it, grown by half its length times its roughness. You get every region and border that shows, and perhaps some whose edges' reaches only meet the window. Nothing is clipped, so rings are whole and borders run from corner to corner.
 - **A click** is judged exactly. On a border or a corner, it goes to the lowest-numbered region that touches it.
+- **Places** are from 0, for whole numbers, to 9. Each bend is rounded to that many decimal places, with a tie going away from zero, so it prints as 4.87 and never as 4.870000000000001 or -0. Your corners aren't rounded. Later bends start from the rounded point, so they may differ from those with no places, but every depth, detail, window and click of one map uses the same points. If rounding would take a bend out of its corridor, another is tried, and if none fits, the piece stays straight. So bending stops once pieces are a few last places long, and a long edge that's squeezed into less than one may not bend at all.
 
 To see it draw an island, build the demo with `stet build demo/main.stet -o tmp/demo`, and run `tmp/demo > island.svg`. `tmp/demo 0` draws the plain polygons, and `tmp/demo 6 42` another island in more detail.
 
@@ -81,6 +87,7 @@ These hold at every depth, at every detail and in every window, for every call t
 - **A window doesn't change the picture inside it.** There, each polygon that it gives covers the same ground and has the same rim as with no window, and each border that it gives takes the same course. That it gives all those that show is only tested.
 - **Your corners are kept.** Each ring passes in order through the corners that you gave it, leaving out repeats in a row. A corner either stays put or becomes another of your corners that's within the tolerance. At depth 0, a ring has no point that isn't one of the map's corners. Measuring that distance, working out the default tolerance and choosing which corners an edge gains from its neighbors are only tested.
 - **A finer polygon passes through all the points of a coarser one,** in the same order. That goes for a greater depth, and for a smaller detail in the same window or one that contains it. That the finer drawing still includes the region is only tested.
+- **With places given, every bend has at most that many.** Each of its coordinates is the float nearest to such a decimal, and is never a zero with a minus sign. That it's the nearest such decimal, and that it prints that way, are only tested.
 
 Bends and fences are proposed in rounded arithmetic, and each is checked as it's made. A piece stays straight if none passes. The proofs show that those checks are enough: an edge has a fence for every edge and landmark within its reach, all of it stays in its corridor, and two corridors only meet at a shared corner.
 
@@ -91,7 +98,8 @@ Bends and fences are proposed in rounded arithmetic, and each is checked as it's
 - That each edge gets the roughness for its two kinds, and that `borders` names the right regions for it.
 - That a detail bends just the pieces that it should, and that a window gives the right regions and borders, once each and in order. They're compared with a plain model, and with the whole map.
 - That a click names the right region. It's compared with an exact search of the polygons, on and beside corners, bends and pieces.
-- That bad details, windows and points are refused, and good ones accepted.
+- That a bend is rounded to the nearest decimal, with ties going away from zero. It's compared with exact rounding as text, for numbers of every size, on and beside ties.
+- That bad places, details, windows and points are refused, and good ones accepted.
 - That a window or a click takes about as long on a large map as on a small one, which test/viewer.stet times.
 - That a tolerance closes the gaps between neighbors, and opens none. It's tried on maps of shaken cells and sharp-tipped fields, on borders whose corners are pulled in every direction, and on a wall of bricks in 32-bit floats. One that's barely wider than the gaps can leave a sliver open, or have a good map refused. A good map can also be refused where several different corners are about a tolerance apart, or a tip is narrower than a third of the tolerance.
 - That a seed draws the same outlines from one version to the next. tests/pinned.tests has some, to the last bit.
