@@ -81,15 +81,15 @@ These hold at every depth, at every detail and in every window, for every call t
 
 **The first four assume one thing, which is only tested.** A point's side of a line is first estimated in floats, with a known bound on the error. The proofs assume that an estimate is right when it's clear of that bound. The exact arithmetic for the other cases is proved.
 
-- **Borders never cross.** Two borders only meet at an end of both, and no border crosses or touches itself. Every piece of a polygon's outline or holes lies along a border.
+- **Borders never cross.** Two borders only meet at an end of both, and no border crosses or touches itself. Every piece of a polygon's outline or holes lies along a border, though a window may leave that border out if it doesn't show.
 - **Landmarks stay in their regions.** A landmark is never on a border, and it's inside just the regions that it's inside at depth 0. That it starts inside its own region is checked by each call of `roughen`, and that check is only tested.
 - **Neighbors stay sealed.** If two sides of the polygons at depth 0 have more than an end in common, they get exactly the same points, and so does their line in `borders`. That your neighbors' sides still come together once nearby corners have been joined is only tested.
 - **A window doesn't change the picture inside it.** There, each polygon that it gives covers the same ground and has the same rim as with no window, and each border that it gives takes the same course. That it gives all those that show is only tested.
 - **Your corners are kept.** Each ring passes in order through the corners that you gave it, leaving out repeats in a row. A corner either stays put or becomes another of your corners that's within the tolerance. At depth 0, a ring has no point that isn't one of the map's corners. Measuring that distance, working out the default tolerance and choosing which corners an edge gains from its neighbors are only tested.
 - **A finer polygon passes through all the points of a coarser one,** in the same order. That goes for a greater depth, and for a smaller detail in the same window or one that contains it. That the finer drawing still includes the region is only tested.
-- **With places given, every bend has at most that many.** Each of its coordinates is the float nearest to such a decimal, and is never a zero with a minus sign. That it's the nearest such decimal, and that it prints that way, are only tested.
+- **If you give a number of decimal places, no bend has more.** Each of a bend's coordinates is such a decimal, as closely as a float can hold it, and is never -0. Your corners aren't rounded. That a bend is rounded the right way, up or down, and prints with no extra digits is only tested.
 
-Bends and fences are proposed in rounded arithmetic, and each is checked as it's made. A piece stays straight if none passes. The proofs show that those checks are enough: an edge has a fence for every edge and landmark within its reach, all of it stays in its corridor, and two corridors only meet at a shared corner.
+Bends and fences are proposed in rounded arithmetic, and each is checked as it's made. A piece stays straight if none of the bends that are tried passes, even if another would have fitted. The proofs show that those checks are enough: an edge has a fence for every edge and landmark within its reach, all of it stays in its corridor, and two corridors only meet at a shared corner.
 
 ## What's only tested
 - That good maps are accepted, and that their borders do wander. The proofs would also hold of a package that refused every map, or left it straight.
