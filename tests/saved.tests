@@ -1,0 +1,56 @@
+// Judges maps as they're saved, which is as the decimals that their points print as.
+
+import rugged { Point, Polygon, Region, roughen }
+import ./judge
+import ./shapes { rectangle }
+
+// This goes by the digits that a number prints as, so it's exact.
+fn in_last_places(number: F64, places: Int) -> F64 {
+  (digits, exponent) = number.decimal_digits() else panic("a coordinate is finite")
+  whole = digits * 10.pow(exponent + places)
+  expect whole.abs() <= 1 << 53
+  F64(whole)
+}
+
+// Scales the polygons up until their decimals are whole numbers, which floats hold exactly.
+fn as_saved(polygons: [Polygon], places: Int) -> List<Polygon> {
+  polygons.map(polygon => Polygon {
+    outline: polygon.outline.map(p => Point {
+      x: in_last_places(p.x, places),
+      y: in_last_places(p.y, places),
+    }),
+  })
+}
+
+fn expect_sound_when_saved(polygons: [Polygon], places: Int) {
+  saved = as_saved(polygons, places)
+  expect not judge.has_crossing(saved)
+  for map in [copy polygons, saved] {
+    regions = map.map(polygon => Region { kind: 0, outline: polygon.outline })
+    expect roughen(regions, (_, _) => 0.0) succeeds
+  }
+}
+
+fn grid(count: Size, side: Int) -> List<Region<Int>> {
+  List.filled_by(count * count, i => {
+    (x, y) = (i % count * side, i / count * side)
+    Region { kind: 0, outline: rectangle(x, y, x + side, y + side) }
+  })
+}
+
+test "two borders that leave a corner don't lie along one line" {
+  square = Region { kind: 0, outline: rectangle(0, 4, 2, 6) }
+  expect_sound_when_saved(roughen([square], (_, _) => 0.9, seed: 96, places: 1).polygons(4), 1)
+}
+
+test "a small grid's borders don't touch in tenths" {
+  set_time_limit(120s)
+  for seed in 0..1000 {
+    expect_sound_when_saved(roughen(grid(3, 2), (_, _) => 0.9, seed, places: 1).polygons(4), 1)
+  }
+}
+
+test "a larger grid's borders don't touch in hundredths" {
+  map = roughen(grid(10, 1), (_, _) => 0.5, seed: 134, places: 2)
+  expect_sound_when_saved(map.polygons(6), 2)
+}
