@@ -1,8 +1,10 @@
 // Judges maps as they're saved, which is as the decimals that their points print as.
 
+import random
 import rugged { Point, Polygon, Region, roughen }
 import ./judge
-import ./shapes { rectangle }
+import ./rules { moved, scattered_triangles, wild }
+import ./shapes { point, rectangle }
 
 // This goes by the digits that a number prints as, so it's exact.
 fn in_last_places(number: F64, places: Int) -> F64 {
@@ -53,4 +55,21 @@ test "a small grid's borders don't touch in tenths" {
 test "a larger grid's borders don't touch in hundredths" {
   map = roughen(grid(10, 1), (_, _) => 0.5, seed: 134, places: 2)
   expect_sound_when_saved(map.polygons(6), 2)
+}
+
+// These maps' edges are a few last places long, so many bends are in line with other points. Their
+// corners have the map's places, or one more, and are near the origin or far from it.
+test "no borders cross or touch as they're saved" {
+  (seed, places, extra) = (each(0..30), each(0, 1, 2, 9), each(0, 1))
+  var rng = random.new(seed)
+  shapes = if seed % 4 == 0 { scattered_triangles(seed) } else { grid(10, 1) }
+  side = F64((8 + rng.below(20)) * 10.pow(extra))
+  origin = point(rng.below(99) - 50, rng.below(99) - 50) * F64(7.pow(rng.below(9)))
+  scale = F64(10.pow(places + extra))
+  bare = shapes.map(shape => Region { ..shape, landmarks: [] })
+  regions = moved(bare, p => (origin + p * side) / scale)
+  map = roughen(regions, wild, seed, places: places)
+  for depth in 2..=4 {
+    expect not judge.has_crossing(as_saved(map.polygons(depth), places + extra))
+  }
 }
