@@ -1,14 +1,14 @@
 # Notes
 
 ## Open questions
-- **What should happen where rounding a bend would break a rule?** The nearest number can be on or across another border, or past a landmark. Rules 3 and 4 come first, so such a bend is treated like any other that doesn't fit: another is tried, on the other side and closer in, and rounded in its turn. If none fits, the piece is left straight. Giving up at once would leave more pieces straight.
+There are none.
 
 ## Rules that must always hold
 The first four hold at every depth, at every detail and in every window, with or without places.
 
 1. Two neighbors get exactly the same points along their common border, so there's never a gap or an overlap between them.
 2. My corners and junctions never move.
-3. No border crosses or touches another, or itself, except at the corners where they already met.
+3. No border crosses or touches another, or itself, except at the corners where they already met. With places, that also goes for the decimals that the points print as.
 4. Every landmark stays inside its region.
 5. A finer outline passes through all the points of a coarser one, in the same order. That goes for a greater depth, and for a smaller detail in the same window or one that contains it.
 6. The same map and seed always give the same outlines.
@@ -46,4 +46,5 @@ The first four hold at every depth, at every detail and in every window, with or
 - Each coordinate of a bend becomes the float nearest to the nearest decimal with that many places, and a zero has no minus sign. The halves are bent from the rounded point.
 - A tie goes away from zero. It's judged by the float's exact value, so 0.125 becomes 0.13, but the float that prints as 2.675 is a little less, and becomes 2.67.
 - Places don't round corners, landmarks, windows or clicks.
-- A rounded bend has to fit in the same room as any other: within its piece's reach, and in its own share of the space beside each border and landmark. So pieces stop bending when they're a few last places long, and a longer one may stay straight if its room is only about one wide.
+- Where a rounded bend would break a rule, another is tried, and if none fits, the piece stays straight.
+- A rounded bend has to fit in the same room as any other: within its piece's reach, and strictly in its own share of the space beside each border and landmark, both as floats and as printed. So pieces stop bending when they're a few last places long, and a longer one may stay straight if its room is only about one wide.

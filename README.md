@@ -65,7 +65,7 @@ The last four calls fail with a `ViewProblem` if a detail isn't a finite number 
 - **Detail** is a length in your map's units. Each piece that's longer is bent in two, just where depth bends it, so long and short edges look equally fine. A piece with a roughness of 0, or with no room, stays straight. **A tiny detail with no window fills memory, as a great depth does.** So does one that's tiny beside its window.
 - **A window** is an upright rectangle that includes its sides. Inside it, the picture is exactly the one that you'd get with no window, so tiles join and panning moves nothing. A piece is left straight if its reach misses the window. That's the rectangle around it, grown by half its length times its roughness. You get every region and border that shows, and perhaps some whose edges' reaches only meet the window. Nothing is clipped, so rings are whole and borders run from corner to corner.
 - **A click** is judged exactly. On a border or a corner, it goes to the lowest-numbered region that touches it.
-- **Places** are from 0, for whole numbers, to 9. Each bend is rounded to that many decimal places, with a tie going away from zero, so it prints as 4.87 and never as 4.870000000000001 or -0. Your corners aren't rounded. Later bends start from the rounded point, so they may differ from those with no places, but every depth, detail, window and click of one map uses the same points. If rounding would take a bend out of its corridor, another is tried, and if none fits, the piece stays straight. So bending stops once pieces are a few last places long, and a long edge that's squeezed into less than one may not bend at all.
+- **Places** are from 0, for whole numbers, to 9. Each bend is rounded to that many decimal places, with a tie going away from zero, so it prints as 4.87 and never as 4.870000000000001 or -0. Your corners aren't rounded. Later bends start from the rounded point, so they may differ from those with no places, but every depth, detail, window and click of one map uses the same points. Borders don't cross or touch in the decimals that they print as, any more than in the floats. If rounding would take a bend out of its corridor, another is tried, and if none fits, the piece stays straight. So bending stops once pieces are a few last places long, and a long edge that's squeezed into less than one may not bend at all.
 
 To see it draw an island, build the demo with `stet build demo/main.stet -o tmp/demo`, and run `tmp/demo > island.svg`. `tmp/demo 0` draws the plain polygons, and `tmp/demo 6 42` another island in more detail.
 
@@ -77,7 +77,7 @@ A map of 100,000 regions takes under 2 seconds to check, and 4 more to draw at d
 A window or a click only bends the pieces that reach it. On a grid of 90,000 squares, a window with 25,000 points takes 25 ms and a click about 0.01 ms, much as on a grid of 100. But bending an edge at all takes a fence for each edge within its reach. If that grid is an island in a sea with four long, rough sides, each click or window that's in the sea, or at its shore, takes 30 to 90 ms. Giving such sides more corners, or a roughness of 0, avoids that.
 
 ## What's proved
-These hold at every depth, at every detail and in every window, for every call that returns. The claims are in promises.stet and rugged.stet. They're about the whole of each line, in exact arithmetic, and not only its points.
+These hold at every depth, at every detail and in every window, for every call that returns. The claims are in promises.stet and rugged.stet. They're about the whole of each line, in exact arithmetic, and not only its points. They take each coordinate to be the float that it is, and not the decimal that it prints as.
 
 **The first four assume one thing, which is only tested.** A point's side of a line is first estimated in floats, with a known bound on the error. The proofs assume that an estimate is right when it's clear of that bound. The exact arithmetic for the other cases is proved.
 
@@ -99,6 +99,7 @@ Bends and fences are proposed in rounded arithmetic, and each is checked as it's
 - That a detail bends just the pieces that it should, and that a window gives the right regions and borders, once each and in order. They're compared with a plain model, and with the whole map.
 - That a click names the right region. It's compared with an exact search of the polygons, on and beside corners, bends and pieces.
 - That a bend is rounded to the nearest decimal, with ties going away from zero. It's compared with exact rounding as text, for numbers of every size, on and beside ties.
+- That with places, borders don't cross or touch in the decimals that they print as. Each bend, and each fence between borders, is checked in those as it's made, and tests/saved.tests judges whole maps that way.
 - That bad places, details, windows and points are refused, and good ones accepted.
 - That a window or a click takes about as long on a large map as on a small one, which test/viewer.stet times.
 - That a tolerance closes the gaps between neighbors, and opens none. It's tried on maps of shaken cells and sharp-tipped fields, on borders whose corners are pulled in every direction, and on a wall of bricks in 32-bit floats. One that's barely wider than the gaps can leave a sliver open, or have a good map refused. A good map can also be refused where several different corners are about a tolerance apart, or a tip is narrower than a third of the tolerance.

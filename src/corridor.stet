@@ -7,6 +7,9 @@
 // A fence stands between the edge and one obstacle, which stays within a rectangle of its own. A
 // piece of the edge drops the fence once the two rectangles no longer overlap. So the wandering
 // narrows beside a small obstacle, and not along the whole edge.
+//
+// With places, each fence between borders has to hold in the decimals that are printed, as well as
+// in the floats. So the same reasoning keeps a saved map's borders apart.
 
 part proofs/pieces, proofs/windows
 
@@ -14,6 +17,7 @@ import splitmix
 import ./bounds { Bounds }
 import ./divider
 import ./plane { Point, Segment, estimates_are_right, turned_right }
+import ./printed
 import ./rounding { Places, is_rounded, rounded }
 import ./spot {
   Spot, bounds_meet, bounds_nest, crossings_add_up, joined_paths_add_up, once_on_joined_path,
@@ -256,6 +260,7 @@ fn Corridor.halves(self) -> (Corridor, Corridor)? {
   first = Segment { from: @span.from, to: bend }
   second = Segment { from: bend, to: @span.to }
   line = try divider.between(first, second)
+  if @places is not none and not divider.holds_in_print(line, first, second) { return none }
   first_bounds = reach(first, @roughness).intersection(@bounds)
   second_bounds = reach(second, @roughness).intersection(@bounds)
   first_fence = Fence { line, obstacle: second_bounds }
@@ -294,12 +299,16 @@ fn Corridor.choose_bend(self, edit state: u64) -> Point? {
   var offset = turned_right(along) * (@roughness * max_offset * signed_fraction(edit state))
   for _ in 0..max_tries {
     bend = rounded(middle + offset, @places)
-    if @has(middle + offset / share_of_room) and @has(bend) { return bend }
+    if @has(middle + offset / share_of_room) and @can_bend_at(bend) { return bend }
     offset = offset * retreat
   }
 
   last_resort = rounded(middle, @places)
-  if @has(last_resort) { last_resort } else { none }
+  if @can_bend_at(last_resort) { last_resort } else { none }
+}
+
+fn Corridor.can_bend_at(self, bend: Point) -> Bool {
+  @has(bend) and (@places is none or @fences.all(fence => printed.keeps_side(fence.line, bend)))
 }
 
 fn Corridor.has(self, point: Point) -> Bool {

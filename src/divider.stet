@@ -2,6 +2,7 @@
 // proposes the line, and an exact test decides whether it will do.
 
 import ./plane { Point, Segment, direction, distance, estimates_are_right, turned_right }
+import ./printed
 
 // Returns a line that has `a` on its left and `b` on its right, and touches them only at an end
 // that they share. `b` may be a single point. Returns none if the two are so close that floats
@@ -19,6 +20,11 @@ pub fn between(a: Segment, b: Segment) -> Segment? {
 
 pub fn divides(line: Segment, a: Segment, b: Segment) -> Bool {
   is_left_of(line, a, b) and is_left_of(line.reversed(), b, a)
+}
+
+// Says whether a line that divides two segments still does when it and they are read as printed.
+pub fn holds_in_print(line: Segment, a: Segment, b: Segment) -> Bool {
+  [a.from, a.to, b.from, b.to].all(end => printed.keeps_side(line, end))
 }
 
 fn is_left_of(line: Segment, segment: Segment, other: Segment) -> Bool {

@@ -178,6 +178,10 @@ fn Survey.fences_around(self, edge: RoughEdge) -> List<Fence>? {
     other = @edges[i]
     if other.span == edge.span { continue }
     line = try line_between(edge.span, other.span)
+    if @places is not none and not divider.holds_in_print(line, edge.span, other.span) {
+      return none
+    }
+
     fences.push(Fence { line, obstacle: other.reach() })
   }
 
