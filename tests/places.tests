@@ -122,3 +122,41 @@ test "bending stops when the places run out, whatever the depth or the detail" {
   expect map.polygons(Size.largest()) == map.polygons(30)
   expect polygons_at(map, F64.from_bits(1)) == map.polygons(30)
 }
+
+// The coast runs from `south` to `north`, with land to the west, and it's the only rough border.
+fn shore(south: Point, north: Point, landmark: Point) -> List<Region<Int>> {
+  outline: List<Point> = [point(0, 0), south, north, Point { x: 0.0, y: north.y }]
+  [
+    Region { kind: 0, outline, landmarks: [landmark] },
+    Region { kind: 1, outline: [south, Point { x: 2.0 * north.y, y: 0.5 * north.y }, north] },
+  ]
+}
+
+fn in_whole_numbers(regions: [Region<Int>], roughness: F64, seed: Int) -> RoughMap {
+  roughen(regions, (_, other) => if other is none { 0.0 } else { roughness }, seed, places: 0)
+}
+
+const long_shore = shore(point(1000, 0), point(1001, 1000), point(1000, 500))
+
+test "a coast with a landmark just behind it bends, whatever the seed" {
+  short_shore = shore(Point { x: 10.1, y: 0.0 }, Point { x: 10.1, y: 10.0 }, point(10, 5))
+  (regions, roughness) = each((long_shore, 0.3), (short_shore, 0.9))
+  for seed in 0..1000 {
+    map = in_whole_numbers(regions, roughness, seed)
+    bends = bends_of(map, 1)
+    expect bends.size == 1 and is_short(bends[0], 0)
+    expect_rules(regions, map, 1)
+  }
+}
+
+test "a long coast wanders, even if its first bend is slight" {
+  expect bends_of(in_whole_numbers(long_shore, 0.3, seed: 2), 1) == [point(1102, 572)]
+  expect bends_of(in_whole_numbers(long_shore, 0.3, seed: 525), 8).any(bend => bend.x > 1010.0)
+}
+
+test "the harbor's coast never has all of its bends rounded onto its straight line" {
+  regions = shore(point(10, 0), point(10, 10), Point { x: 9.9, y: 5.0 })
+  for seed in 0..1000 {
+    expect bends_of(in_whole_numbers(regions, 0.9, seed), 2).any(bend => bend.x != 10.0)
+  }
+}
