@@ -85,3 +85,41 @@ test "no spot is in two edges' corridors, or in both halves of one" {
 fn random_point(edit rng: random.Rng) -> Point {
   Point { x: rng.float() - 0.5, y: rng.float() - 0.5 }
 }
+
+// A fence cuts the room down to a sliver on one side, and two more leave a triangle on the other.
+// `room` is the triangle's height, in last places.
+fn tight_corridor(room: F64, places: Places, edit rng: random.Rng) -> Corridor {
+  last_place = F64.from_decimal(1, -places)
+  slant = random_point(edit rng).normalize_or_zero()
+  heading = if rng.chance(0.3) { Point { x: 1.0, y: 0.0 } } else { slant }
+  corner = random_point(edit rng) * (999.0 * last_place)
+  from = if rng.chance(0.5) { rounded(corner, places) } else { corner }
+  to = from + heading * (last_place * room * 2.1 * F64(10).pow(4.0 * rng.float().powi(3)))
+  (start, end) = if rng.chance(0.5) { (from, to) } else { (to, from) }
+  aside = turned_right(plane.direction(start, end)) * last_place
+  (apex, behind) = ((from + to) * 0.5 + aside * room, aside * (-0.01 - rng.float().powi(4)))
+  lines = [(start, apex), (apex, end), (end + behind, start + behind)]
+  piece = Segment { from, to }
+  fences =
+    lines.map(((a, b)) => Fence { line: Segment { from: a, to: b }, obstacle: reach(piece, 1.0) })
+  Corridor(piece, 1.0, rng.below(1 << 40), fences, places)
+}
+
+test "a piece with two last places of room on either side has a bend" {
+  (places, room) = (each(0, 1, 3, 9), each(2.0, 5.0, 100.0))
+  var rng = random.new(places)
+  for _ in 0..2000 {
+    expect tight_corridor(room, places, edit rng).bends(View { depth: 1 }).size == 1
+  }
+}
+
+test "a piece with four last places of room on either side is off its line by the second depth" {
+  (places, room) = (each(0, 1, 3, 9), each(4.0, 10.0))
+  var rng = random.new(places)
+  for _ in 0..2000 {
+    corridor = tight_corridor(room, places, edit rng)
+    expect corridor.bends(View { depth: 2 }).any(bend => {
+      plane.distance(bend, corridor.span.nearest_to(bend)) > F64.from_decimal(1, -places - 8)
+    })
+  }
+}
