@@ -47,4 +47,5 @@ The first four hold at every depth, at every detail and in every window, with or
 - A tie goes away from zero. It's judged by the float's exact value, so 0.125 becomes 0.13, but the float that prints as 2.675 is a little less, and becomes 2.67.
 - Places don't round corners, landmarks, windows or clicks.
 - Where a rounded bend would break a rule, another is tried, and if none fits, the piece stays straight.
-- A rounded bend has to fit in the same room as any other: within its piece's reach, and strictly in its own share of the space beside each border and landmark, both as floats and as printed. So pieces stop bending when they're a few last places long, and a longer one may stay straight if its room is only about one wide.
+- A rounded bend has to fit in the same room as any other: within its piece's reach, and strictly in its own share of the space beside each border and landmark, both as floats and as printed.
+- An edge's first bend may be rounded onto its straight line. Its halves are then bent off the line if they have room, which one has if the edge is 9 last places long and has 4 beside its middle.

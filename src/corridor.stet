@@ -16,9 +16,9 @@ part proofs/pieces, proofs/windows
 import splitmix
 import ./bounds { Bounds }
 import ./divider
-import ./plane { Point, Segment, estimates_are_right, turned_right }
+import ./plane { Point, Segment, direction, estimates_are_right, turned_right }
 import ./printed
-import ./rounding { Places, is_rounded, rounded }
+import ./rounding { Places, is_rounded, last_place, rounded }
 import ./spot {
   Spot, bounds_meet, bounds_nest, crossings_add_up, joined_paths_add_up, once_on_joined_path,
   sides_swap, shares_side, stays_in_bounds, stays_on_left, sweeps_in_bounds, sweeps_on_left,
@@ -39,6 +39,13 @@ const share_of_room = 0.75
 const retreat = -0.7
 const max_tries = 24
 
+// Rounding moves a point by under 0.71 last places, so a bend that's this many from its piece stays
+// on the same side of it.
+const least_offset = 0.75
+
+// On a piece that's fewer last places long than this, such a bend would be a spike.
+const least_length = 4.0
+
 pub type Roughness = F64 where 0.0 <= it <= 1.0
 
 // The edge keeps to the left of the line, for the sake of something that's within `obstacle`.
@@ -52,7 +59,12 @@ pub type Corridor {
   pub readonly places: Places?,
   // Each piece has its own random numbers, so its bend is the same however deep the drawing goes.
   key: u64,
+  course: Course = :unbent,
 }
+
+// What became of the edge on the way to a piece. It's `flat` while each bend has been rounded back
+// onto the straight line.
+type Course = unbent | flat | wandering
 
 // Returns the rectangle that an edge stays within, at every depth.
 pub fn reach(span: Segment, roughness: Roughness) -> Bounds {
@@ -265,13 +277,21 @@ fn Corridor.halves(self) -> (Corridor, Corridor)? {
   second_bounds = reach(second, @roughness).intersection(@bounds)
   first_fence = Fence { line, obstacle: second_bounds }
   second_fence = Fence { line: line.reversed(), obstacle: first_bounds }
+  course: Course = if @stays_flat_at(bend) { :flat } else { :wandering }
   (
-    @half(first, first_bounds, first_fence, splitmix.next(edit state)),
-    @half(second, second_bounds, second_fence, splitmix.next(edit state)),
+    @half(first, first_bounds, first_fence, splitmix.next(edit state), course),
+    @half(second, second_bounds, second_fence, splitmix.next(edit state), course),
   )
 }
 
-fn Corridor.half(self, span: Segment, bounds: Bounds, new_fence: Fence, key: u64) -> Corridor {
+fn Corridor.half(
+  self,
+  span: Segment,
+  bounds: Bounds,
+  new_fence: Fence,
+  key: u64,
+  course: Course,
+) -> Corridor {
   proved require every point: Point {
     if bounds.has(point) { @bounds.has(point) }
   }
@@ -284,7 +304,7 @@ fn Corridor.half(self, span: Segment, bounds: Bounds, new_fence: Fence, key: u64
 
   var fences = @fences.filter(fence => fence.obstacle.overlaps(bounds))
   fences.push(new_fence)
-  Corridor { span, roughness: @roughness, bounds, fences, places: @places, key }
+  Corridor { span, roughness: @roughness, bounds, fences, places: @places, key, course }
 }
 
 // Returns none if the corridor is too narrow to hold a float near its middle, or one with few
@@ -294,17 +314,43 @@ fn Corridor.choose_bend(self, edit state: u64) -> Point? {
     @permits(bend) and @is_clear(bend) and is_rounded(bend, @places)
   }
 
+  bend = @random_bend(edit state) else return @least_bend()
+
+  // An edge's first bend may be rounded flat, but if the next were too, it might never wander.
+  if @course is :flat and @stays_flat_at(bend) { @least_bend() else bend } else { bend }
+}
+
+fn Corridor.stays_flat_at(self, bend: Point) -> Bool {
+  @places is not none and @course is not :wandering and printed.is_in_line(@span, bend)
+}
+
+fn Corridor.random_bend(self, edit state: u64) -> Point? {
   along = @span.to - @span.from
   middle = @span.from + along * (0.5 + max_slide * signed_fraction(edit state))
   var offset = turned_right(along) * (@roughness * max_offset * signed_fraction(edit state))
   for _ in 0..max_tries {
-    bend = rounded(middle + offset, @places)
-    if @has(middle + offset / share_of_room) and @can_bend_at(bend) { return bend }
+    if @bend_at(middle, offset) is some(bend) { return bend }
     offset = offset * retreat
   }
 
   last_resort = rounded(middle, @places)
   if @can_bend_at(last_resort) { last_resort } else { none }
+}
+
+// Every random try can be too wide for the room, or so slight that it's rounded to the side that
+// has none. This steps just far enough to each side in turn.
+fn Corridor.least_bend(self) -> Point? {
+  unit = last_place(try @places)
+  if @span.length() < least_length * unit { return none }
+  step = least_offset * unit
+  middle = (@span.from + @span.to) * 0.5
+  aside = turned_right(direction(@span.from, @span.to)) * if @key % 2 == 0 { step } else { -step }
+  @bend_at(middle, aside) else @bend_at(middle, -aside)
+}
+
+fn Corridor.bend_at(self, middle: Point, offset: Point) -> Point? {
+  bend = rounded(middle + offset, @places)
+  if @has(middle + offset / share_of_room) and @can_bend_at(bend) { bend } else { none }
 }
 
 fn Corridor.can_bend_at(self, bend: Point) -> Bool {

@@ -10,6 +10,10 @@ pub fn keeps_side(line: Segment, point: Point) -> Bool {
   is_plainly_off(line, point) or line.ends_at(point) or side_of(line, point) == line.side_of(point)
 }
 
+pub fn is_in_line(line: Segment, point: Point) -> Bool {
+  not is_plainly_off(line, point) and side_of(line, point) is :on
+}
+
 fn is_plainly_off(line: Segment, point: Point) -> Bool {
   (along, toward) = (line.to - line.from, point - line.from)
   spread = along.x.abs() + along.y.abs() + toward.x.abs() + toward.y.abs()

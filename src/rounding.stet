@@ -7,6 +7,8 @@ pub type Places = Int where 0 <= it <= 9
 
 const powers_of_ten = [1.0, 1e1, 1e2, 1e3, 1e4, 1e5, 1e6, 1e7, 1e8, 1e9]
 
+pub fn last_place(places: Places) -> F64 { 1.0 / powers_of_ten[places] }
+
 // With no places, the point is left as it is.
 pub fn rounded(point: Point, places: Places?) -> Point {
   claim has_nan(result) or is_rounded(result, places)

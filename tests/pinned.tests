@@ -57,5 +57,5 @@ test drawn_by {
   Int.max_value() => (0x2e42_825f_879f_0be1, 0x2363_1971_15d4_02a7)
 }
 
-expect drawn_by(1, places: 0) == (0x46e8_0cdd_ac3f_1810, 0x831c_a8f7_2e16_fb0a)
+expect drawn_by(1, places: 0) == (0xa5f0_f3b4_614f_1e30, 0x756c_1b25_809f_1081)
 expect drawn_by(1, places: 2) == (0x1b15_ad3c_25ab_0247, 0x89f2_64c2_1155_8525)
