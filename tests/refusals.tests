@@ -1,6 +1,9 @@
 // Checks that the reason for a refusal is true of the map.
 
-import rugged { Point, Problem, Region, roughen }
+import math { tau }
+import random
+import rugged { Point, Polygon, Problem, Region, roughen }
+import ./judge
 import ./rules { wild }
 import ./shapes { point, rectangle, ring }
 
@@ -42,4 +45,73 @@ test "a landmark that's far off the map is blamed, and not the regions" {
   east = Region { ..plain(rectangle(10, 0, 20, 10)), landmarks: [Point { x: 3.4e38, y: 5.0 }] }
   expect reason([plain(rectangle(0, 0, 10, 10)), east])
     == "the landmark at (3.4e+38, 5) isn't inside region 1"
+}
+
+// A region's ground is what's inside its outline, and outside all of its holes.
+fn has_ground_at(region: Region<Int>, p: Point) -> Bool {
+  judge.is_strictly_inside(p, Polygon { outline: region.outline })
+    and not region.holes.any(hole => judge.holds(Polygon { outline: hole }, p))
+}
+
+// These probes are closer together than any two directions on the grid.
+fn share_ground_at(a: Region<Int>, b: Region<Int>, place: Point) -> Bool {
+  is_on_both = [a, b].all(region => judge.holds(Polygon { outline: region.outline }, place))
+  is_on_both and List.filled_by(720, i => tau * F64(i) / 720.0).any(angle => {
+    probe = place + Point { x: angle.cos(), y: angle.sin() } * 1e-6
+    has_ground_at(a, probe) and has_ground_at(b, probe)
+  })
+}
+
+fn is_flat(corners: [Point]) -> Bool {
+  corners.all(a => corners.all(b => (a - corners[0]).cross(b - corners[0]) == 0.0))
+}
+
+fn is_true(problem: Problem, regions: [Region<Int>]) -> Bool {
+  match problem {
+    :overlap(a, b, near) => share_ground_at(regions[a], regions[b], near)
+    :tangled(i, _) => refusal([regions[i]], tolerance: 0.0) is some(:tangled(0, _))
+    :flat_ring(i) => is_flat(regions[i].outline) or regions[i].holes.any(hole => is_flat(hole))
+    :stray_landmark(i, landmark) =>
+      regions[i].landmarks.has(landmark) and not has_ground_at(regions[i], landmark)
+    else => false
+  }
+}
+
+fn random_ring(edit rng: random.Rng) -> List<Point> {
+  if rng.chance(0.5) {
+    return List.filled_by(3, _ => point(rng.below(7), rng.below(7)))
+  }
+
+  (x, y) = (rng.below(5), rng.below(5))
+  rectangle(x, y, x + 1 + rng.below(2), y + 1 + rng.below(2))
+}
+
+// Most of these have a mistake, and many have several.
+fn careless_map(edit rng: random.Rng) -> List<Region<Int>> {
+  var regions = List.filled_by(rng.below(3), _ => plain(random_ring(edit rng)))
+  if regions.is_empty() or rng.chance(0.3) {
+    holes = List.filled_by(1 + rng.below(2), _ => random_ring(edit rng))
+    regions.append(holes.filter(_ => rng.chance(0.8)).map(hole => plain(hole)))
+    regions.push(plain(rectangle(0, 0, 6, 6), holes))
+  }
+
+  rng.shuffle(edit regions)
+  if rng.chance(0.3) {
+    reach = if rng.chance(0.5) { 1.0 } else { F64(10).powi(rng.below(100)) }
+    regions[0].landmarks.push(point(rng.below(13), rng.below(13)) * (0.5 * reach))
+  }
+
+  regions
+}
+
+test "the reason that a careless map is refused for is true of it" {
+  var rng = random.new(each(0..4)), refused = 0
+  for _ in 0..2000 {
+    regions = careless_map(edit rng)
+    problem = refusal(regions) else continue
+    expect is_true(problem, regions)
+    refused += 1
+  }
+
+  expect refused > 1000
 }
