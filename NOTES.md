@@ -25,7 +25,7 @@ The first four hold at every depth, at every detail and in every window, with or
 - No corner moves further than the tolerance, so a chain of corners, each within the tolerance of the next, isn't all joined. A tolerance barely wider than the map's errors can therefore leave a sliver between neighbors, or have the map refused.
 - A sliver that the tolerance fails to close is drawn as ground outside the map, with no error.
 - A tolerance joins corners even where neighbors already agree. On a border whose edges are about as short as the tolerance, that often moves corners past each other, and the map is refused.
-- The default tolerance is 1e-12 of the largest coordinate. A map that's tiny beside its distance from the origin needs a smaller one.
+- The default tolerance is 1e-12 of the largest coordinate of any corner. A map that's tiny beside its distance from the origin needs a smaller one.
 - A distance of exactly the tolerance is within it.
 - A corner that's given within 0.15 of the tolerance of an edge stays on that edge, however joining moves the two, unless it's moved past the edge's end.
 - A tolerance doesn't fold a sharp tip or notch flat, unless a corner of one side is within 0.3 of the tolerance of the other. A folded notch becomes a slit, and a folded tip is refused.

@@ -34,8 +34,8 @@ pub type Polygon = network.Polygon
 pub type Problem = problem.Problem
 pub type ViewProblem = problem.ViewProblem
 
-// This part of the largest coordinate is the default tolerance. It's a few thousand rounding
-// errors.
+// This part of the corners' largest coordinate is the default tolerance. It's a few thousand
+// rounding errors.
 const relative_tolerance = 1e-12
 
 // An outline or a hole may run in either direction, and needn't repeat its first corner.
@@ -278,6 +278,7 @@ fn RoughMap.walk(self, steps: [Step], view: View, cache: [List<Point>]) -> List<
   points
 }
 
+// Landmarks are checked but not counted, since one that's far off the map mustn't flatten it.
 fn largest_coordinate<Kind>(regions: [Region<Kind>]) -> F64 fails Problem {
   claim if succeeds {
     every region in regions { not region.has_nan() }
@@ -286,12 +287,13 @@ fn largest_coordinate<Kind>(regions: [Region<Kind>]) -> F64 fails Problem {
   var largest = 0.0
   for position, region in regions {
     points = region.outline + region.holes.flat_map(hole => hole) + region.landmarks
+    corner_count = points.size - region.landmarks.size
     for done, point in points {
       invariant every earlier in points[..done] { not has_nan(earlier) }
 
       is_in_range = point.x.abs() <= max_coordinate and point.y.abs() <= max_coordinate
       if not is_in_range { fail :bad_coordinate(position) }
-      largest = max(largest, max(point.x.abs(), point.y.abs()))
+      if done < corner_count { largest = max(largest, max(point.x.abs(), point.y.abs())) }
     }
   }
 
