@@ -31,6 +31,7 @@ The first four hold at every depth, at every detail and in every window, with or
 - A tolerance doesn't fold a sharp tip or notch flat, unless a corner of one side is within 0.3 of the tolerance of the other. A folded notch becomes a slit, and a folded tip is refused.
 - Coordinates may be up to ±1e300.
 - A landmark that's exactly on a border is refused, since it's in neither region. It's judged by the borders as they are once corners have been joined.
+- The place that's named for an overlap is in it or on its rim, once corners have been joined. If the overlap is too thin to hold a float there, it's the nearest one.
 - A roughness that depends on which of two kinds is given first is refused.
 - An edge whose roughness is 0 gets no extra points. Nor does an edge or a piece that's within a few bits of something else, or too short for floats to bend.
 - An edge's bends, at any depth, stay within the rectangle around it grown by half its length times its roughness. Borders with the outside wander too, so they may leave the map's frame unless their roughness is 0.

@@ -5,7 +5,7 @@
 import ./bounds { Bounds }
 import ./locator { Locator }
 import ./network { Edge, Network, are_distinct }
-import ./plane { Segment, estimates_are_right, precedes }
+import ./plane { Point, Segment, direction, estimates_are_right, precedes }
 import ./problem { Problem, overlap }
 import ./spot { Spot, bounds_meet, stays_in_bounds }
 
@@ -66,10 +66,42 @@ fn refuse_collisions(locator: Locator) {
 
       other = locator.edges[j]
       if j <= i or not edge.span.collides_with(other.span) { continue }
-      shorter = if edge.span.length() <= other.span.length() { edge.span } else { other.span }
-      fail overlap(edge.region(), other.region(), shorter.from)
+      fail overlap(edge.region(), other.region(), meeting_place(rim_of(edge), rim_of(other)))
     }
   }
+}
+
+// Turns an edge so that its `region` is on the left.
+fn rim_of(edge: Edge) -> Segment {
+  if edge.left == edge.region() { edge.span } else { edge.span.reversed() }
+}
+
+// Returns where two segments collide. If they cross between floats, it's a point just on the left
+// of both, unless that ground is too thin to hold one.
+fn meeting_place(a: Segment, b: Segment) -> Point {
+  for (line, end) in [(a, b.from), (a, b.to), (b, a.from), (b, a.to)] {
+    if line.passes_through(end) { return end }
+  }
+
+  crossing = a.crossing_of(b)
+  if is_left_of_both(crossing, a, b) { return crossing }
+  inward = heading_left_of(a, b) + heading_left_of(b, a)
+  for shift in reverse 24..=54 {
+    place = crossing + inward * crossing.max_abs_component().ldexp(-shift)
+    if is_left_of_both(place, a, b) { return place }
+  }
+
+  crossing
+}
+
+fn is_left_of_both(point: Point, a: Segment, b: Segment) -> Bool {
+  a.side_of(point) is not :right and b.side_of(point) is not :right
+}
+
+// Returns the direction along a segment that leads to the left of a line that it crosses.
+fn heading_left_of(line: Segment, segment: Segment) -> Point {
+  heading = direction(segment.from, segment.to)
+  if line.side_of(segment.to) is :left { heading } else { -heading }
 }
 
 // Orders edges by the corner that they leave, and then counterclockwise from just after south.

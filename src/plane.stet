@@ -72,10 +72,14 @@ fn Segment.estimated_side_of(self, point: Point) -> Side? {
 fn Segment.exact_side_of(self, point: Point) -> Side {
   claim result == side_for(@turn_to(point))
 
+  sign = @exact_turn_to(point).sign()
+  if sign > 0 { :left } else if sign < 0 { :right } else { :on }
+}
+
+fn Segment.exact_turn_to(self, point: Point) -> Integer {
   leftward = exact_difference(@to.x, @from.x).mul(exact_difference(point.y, @from.y))
   rightward = exact_difference(@to.y, @from.y).mul(exact_difference(point.x, @from.x))
-  order = leftward.compare(rightward)
-  if order > 0 { :left } else if order < 0 { :right } else { :on }
+  leftward.sub(rightward)
 }
 
 fn exact_difference(a: F64, b: F64) -> Integer { in_units(a).sub(in_units(b)) }
@@ -139,6 +143,19 @@ pub fn Segment.collides_with(self, other: Segment) -> Bool {
     or @passes_through(other.to)
     or other.passes_through(@from)
     or other.passes_through(@to)
+}
+
+// Returns the nearest floats to where the segment crosses a line that has an end on each side.
+pub fn Segment.crossing_of(self, line: Segment) -> Point {
+  (before, after) = (line.exact_turn_to(@from).abs(), line.exact_turn_to(@to).abs())
+  Point { x: partway(@from.x, @to.x, before, after), y: partway(@from.y, @to.y, before, after) }
+}
+
+// Returns the number that divides the way from `start` to `end` in the ratio `before` to `after`.
+fn partway(start: F64, end: F64, before: Integer, after: Integer) -> F64 {
+  weighted = in_units(start).mul(after).add(in_units(end).mul(before))
+  weighted.divide_to_float(in_units(1.0).mul(before.add(after)))
+    else panic("an end is off the line")
 }
 
 fn Segment.straddles(self, line: Segment) -> Bool {

@@ -115,3 +115,9 @@ test "the reason that a careless map is refused for is true of it" {
 
   expect refused > 1000
 }
+
+test "a huge or a tiny overlap is named where it is too" {
+  scale = F64(1).ldexp(each(-1000, 0, 990))
+  regions = [plain(rectangle(0, 0, 10, 10)), plain(ring([(7, 3), (16, 3), (16, 6)]))]
+  expect refusal(rules.moved(regions, p => p * scale)) == :overlap(0, 1, point(10, 4) * scale)
+}
