@@ -12,7 +12,7 @@ The first four hold at every depth, at every detail and in every window, with or
 4. Every landmark stays inside its region.
 5. A finer outline passes through all the points of a coarser one, in the same order. That goes for a greater depth, and for a smaller detail in the same window or one that contains it.
 6. The same map and seed always give the same outlines.
-7. A map that can't keep these rules, such as one whose regions overlap, is refused with the reason.
+7. A map that can't keep these rules, such as one whose regions overlap, is refused with a reason that's true of it.
 8. Inside a window, the picture is exactly the one that I'd get at that detail with no window.
 9. A click names the region whose polygon, drawn at that depth or detail, holds the point, judged exactly. On a border or a corner, it names the lowest-numbered region that touches the point.
 10. With places given, every bend has at most that many decimal places.
@@ -31,6 +31,7 @@ The first four hold at every depth, at every detail and in every window, with or
 - A tolerance doesn't fold a sharp tip or notch flat, unless a corner of one side is within 0.3 of the tolerance of the other. A folded notch becomes a slit, and a folded tip is refused.
 - Coordinates may be up to ±1e300.
 - A landmark that's exactly on a border is refused, since it's in neither region. It's judged by the borders as they are once corners have been joined.
+- Two regions are only said to overlap if neither is at fault by itself. A region is at fault if its holes share a side with each other or with its outline, even if other regions fill them.
 - The place that's named for an overlap is in it or on its rim, once corners have been joined. If the overlap is too thin to hold a float there, it's the nearest one.
 - A roughness that depends on which of two kinds is given first is refused.
 - An edge whose roughness is 0 gets no extra points. Nor does an edge or a piece that's within a few bits of something else, or too short for floats to bend.

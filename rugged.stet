@@ -10,12 +10,13 @@ pub module
 
 part promises, proofs/corners, proofs/outlines, proofs/places, proofs/refinement, proofs/windows
 
+import ./src/blame { true_reason }
 import ./src/bounds { Bounds }
 import ./src/corridor { Roughness, bends_are_kept, bends_are_rounded }
 import ./src/finder { Finder }
 import ./src/locator { Locator, is_off_edges }
 import ./src/network { Boundary, Edge, Network, Step, are_distinct, rings_of, runs_along }
-import ./src/overlaps { only_meet_at_ends, refuse_overlaps, refuse_twisted_rings }
+import ./src/overlaps { checked_network, only_meet_at_ends }
 import ./src/plane { estimates_are_right, has_nan }
 import ./src/problem { max_coordinate }
 import ./src/rounding { Places, is_rounded }
@@ -115,10 +116,11 @@ pub fn roughen<Kind: Copy>(
   if not (slack >= 0.0 and slack.is_finite()) { fail :bad_tolerance }
   checked_places = places.map(count => Places.of(count) else fail Problem.bad_places)
 
-  network = Network(regions.map(region => region.polygon()), slack)
-  locator = Locator(network.edges)
-  refuse_overlaps(locator)
-  refuse_twisted_rings(network)
+  polygons = regions.map(region => region.polygon())
+  (network, locator) = checked_network(polygons, slack) catch found {
+    fail true_reason(found, polygons, slack)
+  }
+
   landmarks = checked_landmarks(regions, locator)
 
   edges = network.edges.map(edge => RoughEdge {

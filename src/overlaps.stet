@@ -4,12 +4,20 @@
 
 import ./bounds { Bounds }
 import ./locator { Locator }
-import ./network { Edge, Network, are_distinct }
+import ./network { Edge, Network, Polygon, are_distinct }
 import ./plane { Point, Segment, direction, estimates_are_right, precedes }
 import ./problem { Problem, overlap }
 import ./spot { Spot, bounds_meet, stays_in_bounds }
 
-pub fn refuse_overlaps(locator: Locator) fails Problem {
+pub fn checked_network(polygons: [Polygon], tolerance: F64) -> (Network, Locator) fails Problem {
+  network = Network(polygons, tolerance)
+  locator = Locator(network.edges)
+  refuse_overlaps(locator)
+  refuse_twisted_rings(network)
+  (network, locator)
+}
+
+fn refuse_overlaps(locator: Locator) fails Problem {
   claim if succeeds and estimates_are_right() and are_distinct(locator.edges) {
     only_meet_at_ends(locator.edges)
   }
@@ -26,7 +34,7 @@ pub fn refuse_overlaps(locator: Locator) fails Problem {
 
 // A hole that twists out through a corner of its outline looks like more of the region, so
 // `refuse_overlaps` only sees the twist when it's given that ring by itself.
-pub fn refuse_twisted_rings(network: Network) fails Problem {
+fn refuse_twisted_rings(network: Network) fails Problem {
   for region, boundary in network.boundaries {
     if boundary.holes.is_empty() { continue }
     for ring in [boundary.outline] + boundary.holes {
