@@ -121,3 +121,16 @@ test "a huge or a tiny overlap is named where it is too" {
   regions = [plain(rectangle(0, 0, 10, 10)), plain(ring([(7, 3), (16, 3), (16, 6)]))]
   expect refusal(rules.moved(regions, p => p * scale)) == :overlap(0, 1, point(10, 4) * scale)
 }
+
+test "a good map that a tolerance spoils has the tolerance blamed" {
+  flattened = plain(rectangle(0, 0, 5, 5))
+  folded = plain(ring([(0, 0), (1000, 0), (1000, 1000), (100, 1)]))
+  cut_short = Region {
+    ..plain(ring([(0, 0), (0, -8), (90, 0), (0, 90)])),
+    landmarks: [point(2, -2)],
+  }
+
+  region = each(flattened, folded, cut_short)
+  expect refusal([region]) is none
+  expect reason([region], tolerance: 10.0).starts_with("a tolerance of 10 distorts region 0")
+}
