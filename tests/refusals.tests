@@ -116,6 +116,33 @@ test "the reason that a careless map is refused for is true of it" {
   expect refused > 1000
 }
 
+fn bare(region: Region<Int>) -> Region<Int> { plain(region.outline, region.holes) }
+
+fn is_mended(region: Region<Int>, tolerance: F64) -> Bool {
+  refusal([bare(region)]) is not none and refusal([bare(region)], tolerance) is none
+}
+
+// A region that the tolerance mends has no ground to judge by as it was given, so it's left out.
+test "with a tolerance, the reason is still true of the map as it was given" {
+  (seed, tolerance) = (each(0..2), each(0.3, 0.8, 1.5))
+  var rng = random.new(seed), distorted = 0
+  for _ in 0..2000 {
+    regions = careless_map(edit rng).filter(region => not is_mended(region, tolerance))
+    problem = refusal(regions, tolerance) else continue
+    if problem is :overlap(a, b, _) {
+      // Joining corners can move an overlap, so this asks where it was before.
+      expect refusal([bare(regions[a]), bare(regions[b])]) is some(:overlap(_, _, near))
+        and share_ground_at(regions[a], regions[b], near)
+    } else if "{problem}".starts_with("a tolerance of {tolerance} distorts") {
+      distorted += 1
+    } else {
+      expect is_true(problem, regions)
+    }
+  }
+
+  expect distorted > 0
+}
+
 test "a huge or a tiny overlap is named where it is too" {
   scale = F64(1).ldexp(each(-1000, 0, 990))
   regions = [plain(rectangle(0, 0, 10, 10)), plain(ring([(7, 3), (16, 3), (16, 6)]))]
