@@ -31,6 +31,7 @@ The first four hold at every depth, at every detail and in every window, with or
 - A tolerance doesn't fold a sharp tip or notch flat, unless a corner of one side is within 0.3 of the tolerance of the other. A folded notch becomes a slit, and a folded tip is refused.
 - Coordinates may be up to ±1e300.
 - A landmark that's exactly on a border is refused, since it's in neither region. It's judged by the borders as they are once corners have been joined.
+- If joining corners flattens a ring, or gives regions a fault that they didn't have as given, the refusal blames the tolerance and names one of them. A region whose own rings are only right once they're joined is judged as it is then.
 - Two regions are only said to overlap if neither is at fault by itself. A region is at fault if its holes share a side with each other or with its outline, even if other regions fill them.
 - The place that's named for an overlap is in it or on its rim, once corners have been joined. If the overlap is too thin to hold a float there, it's the nearest one.
 - A roughness that depends on which of two kinds is given first is refused.

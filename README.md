@@ -49,7 +49,7 @@ fn main() {
 
 | Call | What it returns |
 |-|-|
-| `roughen(regions, roughness, seed, tolerance, places)` | A `RoughMap`. The last three are optional. It fails with a `Problem` if regions overlap, a landmark is outside its region or a number is out of range. |
+| `roughen(regions, roughness, seed, tolerance, places)` | A `RoughMap`. The last three are optional. It fails with a `Problem` if regions overlap, a landmark is outside its region, a number is out of range or the tolerance would distort a region too much. |
 | `map.polygons(depth)` | Each region's outline and holes, in the order that you gave the regions. |
 | `map.polygon(region, depth)` | The same for one region, whose number is less than `map.region_count()`. |
 | `map.borders(depth)` | Each edge once, as a line, with the regions on its sides. |

@@ -121,7 +121,9 @@ pub fn roughen<Kind: Copy>(
     fail true_reason(found, polygons, slack)
   }
 
-  landmarks = checked_landmarks(regions, locator)
+  landmarks = checked_landmarks(regions, locator) catch found {
+    fail true_reason(found, polygons, slack)
+  }
 
   edges = network.edges.map(edge => RoughEdge {
     span: edge.span,

@@ -147,8 +147,8 @@ fn Builder.add_ring(edit self, ring: [Point], region: Size, is_hole: Bool) -> Li
     are_normal(@edges)
   }
 
+  if is_flat(ring) { fail Problem.flat_ring(region) }
   sides = edges_of(ring)
-  if ring.all(corner => sides[0].side_of(corner) is :on) { fail Problem.flat_ring(region) }
   is_region_on_left = is_counterclockwise(sides) != is_hole
   var steps = List<Step>()
   for done, side in sides {
@@ -177,6 +177,12 @@ fn Builder.step_along(edit self, side: Segment) -> Step {
   edge = @positions.get_or_insert(key_of(span), @edges.size)
   if edge == @edges.size { @edges.push(Edge { span }) }
   Step { edge, is_forward }
+}
+
+// Says whether all of a ring's corners are in one line.
+pub fn is_flat(ring: [Point]) -> Bool {
+  to = ring.first_where(corner => corner != ring[0]) else return true
+  ring.all(corner => Segment { from: ring[0], to }.side_of(corner) is :on)
 }
 
 fn key_of(span: Segment) -> SpanKey {

@@ -23,6 +23,9 @@ pub type Problem =
   | bad_tolerance
   // The number of decimal places isn't from 0 to 9.
   | bad_places
+  // Joining corners would flatten or tangle a region, or take its border across a neighbor or past
+  // a landmark. The fault isn't in the map as it was given.
+  | distorted(region: Size, near: Point?, tolerance: F64)
 
 Problem is Shown {
   fn text(self) -> Text {
@@ -42,6 +45,9 @@ Problem is Shown {
         "the roughness between regions {region} and {neighbor} depends on which kind is first"
       :bad_tolerance => "the tolerance has to be finite, and at least 0"
       :bad_places => "the number of decimal places has to be from 0 to 9"
+      :distorted(region, some(near), tolerance) =>
+        "a tolerance of {tolerance} distorts region {region} too much, near {place(near)}"
+      :distorted(region, none, tolerance) => "a tolerance of {tolerance} distorts region {region} too much, and flattens one of its rings"
     }
   }
 }

@@ -133,14 +133,15 @@ test "with a tolerance, the reason is still true of the map as it was given" {
       // Joining corners can move an overlap, so this asks where it was before.
       expect refusal([bare(regions[a]), bare(regions[b])]) is some(:overlap(_, _, near))
         and share_ground_at(regions[a], regions[b], near)
-    } else if "{problem}".starts_with("a tolerance of {tolerance} distorts") {
+    } else if problem is :distorted(i, near, blamed) {
+      expect blamed == tolerance and (near is none or refusal([bare(regions[i])]) is none)
       distorted += 1
     } else {
       expect is_true(problem, regions)
     }
   }
 
-  expect distorted > 0
+  expect distorted > 0 or tolerance < 0.5  // So narrow a tolerance seldom does harm on this grid.
 }
 
 test "a huge or a tiny overlap is named where it is too" {

@@ -119,7 +119,7 @@ test "a tolerance that doesn't suit a map gives one that keeps the rules, or a r
   for seed in 0..30 {
     regions = shaken(cell_map(4, 3, seed), tolerance * 0.4, seed)
     map = roughen(regions, wild, seed, tolerance) catch e {
-      expect e is :overlap(_, _, _) | :tangled(_, _) | :stray_landmark(_, _)
+      expect e is :overlap(_, _, _) | :tangled(_, _) | :stray_landmark(_, _) | :distorted(_, _, _)
       refused += 1
       continue
     }
