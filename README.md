@@ -73,7 +73,7 @@ To see it draw an island, build the demo with `stet build demo/main.stet -o tmp/
 ## How it works
 Each edge gets a corridor: a rectangle around it, less what's beyond a fence between it and each nearby edge or landmark. The edge bends at a point in its corridor, and each half gets a smaller corridor, fenced off from the other half. A piece drops a fence once it's out of reach of what's beyond it. So an edge only narrows beside a landmark or a short edge, but a long, rough edge that comes close at one spot can hold it back all the way along. Which side of a line a point is on is decided exactly, so rounding can't make borders cross.
 
-A map of 100,000 regions takes under 2 seconds to check, and 4 more to draw at depth 4, which is 10 million points. Edges that are all within reach of each other cost the square of their number: 2,000 long, thin stripes take 10 seconds.
+A map of 100,000 regions takes under 2 seconds to check, and 4 more to draw at depth 4, which is 10 million points. A tolerance that's far too wide is refused about as quickly. Edges that are all within reach of each other cost the square of their number: 2,000 long, thin stripes take 10 seconds.
 
 A window or a click only bends the pieces that reach it. On a grid of 90,000 squares, a window with 25,000 points takes 25 ms and a click about 0.01 ms, much as on a grid of 100. But bending an edge at all takes a fence for each edge within its reach. If that grid is an island in a sea with four long, rough sides, each click or window that's in the sea, or at its shore, takes 30 to 90 ms. Giving such sides more corners, or a roughness of 0, avoids that.
 
@@ -104,6 +104,7 @@ Bends and fences are proposed in rounded arithmetic, and each is checked as it's
 - That with places, a piece that has room bends, whatever the seed.
 - That bad places, details, windows and points are refused, and good ones accepted.
 - That a window or a click takes about as long on a large map as on a small one, which test/viewer.stet times.
+- That a stray landmark, or a tolerance of any size, doesn't take much longer to check than a good map, which test/mistakes.stet times.
 - That a tolerance closes the gaps between neighbors, and opens none. It's tried on maps of shaken cells and sharp-tipped fields, on borders whose corners are pulled in every direction, and on a wall of bricks in 32-bit floats. One that's barely wider than the gaps can leave a sliver open, or have a good map refused. A good map can also be refused where several different corners are about a tolerance apart, or a tip is narrower than a third of the tolerance.
 - That a seed draws the same outlines from one version to the next. tests/pinned.tests has some, to the last bit.
 

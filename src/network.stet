@@ -46,7 +46,12 @@ pub fn Network.new(polygons: [Polygon], tolerance: F64) -> Network fails Problem
     are_distinct(result.edges)
   }
 
-  rings = welding.weld(polygons.flat_map(polygon => [polygon.outline] + polygon.holes), tolerance)
+  given = polygons.flat_map(polygon => [polygon.outline] + polygon.holes)
+  owners = owners_of_rings(polygons)
+  rings = welding.weld(given, tolerance) catch flattened {
+    fail Problem.flat_ring(owners[flattened.ring])
+  }
+
   prove every point in all { has_nan(point) or is_normal(normalized(point)) } by {
     normalized_is_normal(point)
   }
@@ -83,6 +88,12 @@ pub fn Network.new(polygons: [Polygon], tolerance: F64) -> Network fails Problem
   proof no_nan_in_rings(polygons)
   proof edges_are_distinct(builder)
   Network { edges: builder.edges, boundaries, shapes: proof_only(welded) }
+}
+
+fn owners_of_rings(polygons: [Polygon]) -> List<Size> {
+  var owners = List<Size>()
+  for region, polygon in polygons { owners.grow_by(1 + polygon.holes.size, region) }
+  owners
 }
 
 // Returns the edges of a map that has nothing but this ring, as the region's outline.

@@ -26,17 +26,23 @@ type Corners {
 
 type CornerKey = (u64, u64)
 
+// Joining corners has left a ring with too few of them, and the map can't be sound.
+pub data Flattened { ring: Size }
+
 // Returns the rings in the same order. A corner stays put unless it's within the tolerance of an
 // earlier one that did, and then it joins one that stays. An edge that passes that near to a corner
 // gains it, unless that would fold a tip flat. No ring has the same corner twice in a row, or ends
 // with its first one.
-pub fn weld(rings: [List<Point>], tolerance: F64) -> List<List<Point>> {
-  claim result.size == rings.size
-  claim every i, ring in result { is_welded(ring, rings[i], points_of(rings), tolerance) }
+pub fn weld(rings: [List<Point>], tolerance: F64) -> List<List<Point>> fails Flattened {
+  claim if succeeds {
+    result.size == rings.size
+      and every i, ring in result { is_welded(ring, rings[i], points_of(rings), tolerance) }
+  }
 
   points = rings.flat_map(ring => ring)
   tree = BoundsTree(points.map(Bounds.of_point))
   joined = join_corners(points, tree, tolerance)
+  refuse_flattened_rings(rings, joined)
   touches_an_edge = List.filled(points.size, false)
   var corners = Corners { given: points, tree, joined, touches_an_edge, tolerance }
   corners.find_touches(rings)
@@ -49,6 +55,25 @@ pub fn weld(rings: [List<Point>], tolerance: F64) -> List<List<Point>> {
   }
 
   welded
+}
+
+// A tolerance that's far too wide puts much of the map in range of each edge, so it's refused
+// before any edge looks for corners to gain.
+fn refuse_flattened_rings(rings: [List<Point>], joined: [Point]) {
+  var thin: Size? = none, start = 0
+  for i, ring in rings {
+    own = joined[start..start + ring.size]
+    start += ring.size
+    if own.size < 3 { continue }
+    second = own.first_where(corner => corner != own[0]) else fail Flattened { ring: i }
+    if thin is none and own.all(corner => corner == own[0] or corner == second) { thin = i }
+  }
+
+  // A ring with two corners may yet gain a third. But edges that don't cross are at most three
+  // times as many as their corners, which only gives enough sides for two rings to a corner.
+  if thin is some(ring) and rings.size > 2 * Set.of(joined.map(key_of)).size {
+    fail Flattened { ring }
+  }
 }
 
 fn weld_rings(rings: [List<Point>], corners: Corners) -> List<List<Point>> {
@@ -119,14 +144,37 @@ fn join_corners(points: [Point], tree: BoundsTree, tolerance: F64) -> List<Point
   // which is likely to be a neighbor's copy of it. Parting those would open a gap along their edge.
   for i, point in points {
     if choices[i] is not :several { continue }
-    leader = tree.overlapping(Bounds.of_point(point).grown(tolerance))
-      .filter(near => choices[near] is :one and is_within(joined[near], point, tolerance))
-      .min_by(near => (distance(point, points[near]), near))
+    leader = nearest(points, tree, point, tolerance, near => {
+      choices[near] is :one and is_within(joined[near], point, tolerance)
+    })
+
     if leader is some(near) { joined[i] = joined[near] }
     choices[i] = :one
   }
 
   joined
+}
+
+// Returns the position of the nearest point that suits, up to `range` away along each axis. Short
+// looks are tried first, since the whole range may have much of the map in it.
+fn nearest(
+  points: [Point],
+  tree: BoundsTree,
+  to: Point,
+  range: F64,
+  suits: fn(Size) -> Bool,
+) -> Size? {
+  claim if result is some(found) { suits(found) }
+
+  for shift in reverse 0..=10 {
+    look = range.ldexp(-2 * shift)
+    found = tree.overlapping(Bounds.of_point(to).grown(look))
+      .filter(i => suits(i))
+      .min_by(i => (distance(to, points[i]), i))
+    if found is some(i) and (shift == 0 or distance(to, points[i]) < look) { return i }
+  }
+
+  none
 }
 
 // Adding 0 turns -0 into 0, so that equal corners have the same bits.
@@ -188,6 +236,8 @@ fn Corners.touching(self, edge: Segment, given: Segment) -> List<Point> {
 
 // Returns the positions of the corners beside an edge that were in range of it before joining.
 fn Corners.passed_by(self, edge: Segment, given: Segment, range: F64) -> List<Size> {
+  // Nothing is beside an edge whose ends were joined, and a wide tolerance leaves most that way.
+  if edge.from == edge.to { return [] }
   @tree.overlapping(Bounds.of_segment(given).grown(range))
     .filter(i => is_beside(edge, @joined[i]) and is_along(given, @given[i], range))
 }
