@@ -132,3 +132,15 @@ test "a tolerance that doesn't suit a map gives one that keeps the rules, or a r
 
   expect drawn >= 10 and refused >= 1
 }
+
+test "a hole may touch its outline at a sharp angle" {
+  outline = ring([(0, 0), (500, 0), (509, 0), (1000, 0), (1000, 1000), (0, 1000)])
+  hole = ring([(500, 0), (900, 40), (500, 500)])
+  regions: List<Region<Int>> = [
+    Region { kind: 0, outline, holes: [hole] },
+    Region { kind: 1, outline: hole },
+  ]
+  map = roughen(regions, wild, tolerance: 1.0)
+  expect map.polygons(0) == [Polygon { outline, holes: [hole] }, Polygon { outline: hole }]
+  expect_rules(regions, map, 3)
+}
