@@ -144,3 +144,46 @@ test "a hole may touch its outline at a sharp angle" {
   expect map.polygons(0) == [Polygon { outline, holes: [hole] }, Polygon { outline: hole }]
   expect_rules(regions, map, 3)
 }
+
+fn redrawn(corners: [Point], edit rng: random.Rng) -> List<Point> {
+  start = rng.below(corners.size)
+  turned = corners[start..] + corners[..start]
+  if rng.chance(0.5) { turned } else { turned.reversed() }
+}
+
+// Each region has a sharp tip at the origin, between the sides that lead to `low` and to `high`.
+// One of those has a corner that's from 0.35 to 0.95 of the tolerance from the other.
+test "a sharp tip is kept, whichever rings its sides belong to" (seed: Int) {
+  var rng = random.new(seed)
+  (tip, low, high) = (point(0, 0), point(400, 0), point(400, 10 + rng.below(90)))
+  along = (0.35 + 0.6 * rng.float()) * high.length() / (400.0 * high.y)
+  (lower, upper): (List<Point>, List<Point>) = if rng.chance(0.5) {
+    ([low * along, low], [high])
+  } else {
+    ([low], [high * along, high])
+  }
+
+  (frame, west) = (rectangle(-500, -500, 500, 500), ring([(-400, 100), (-400, -100)]))
+  above = [tip] + upper + [point(0, 400)]
+  below = [tip] + lower + [point(0, -400)]
+  lake = [tip] + rectangle(0, -450, 450, 450)
+  shore = [tip] + lower + ring([(500, 500), (-500, 500), (-500, 0)])
+  (outline, holes): (List<Point>, List<List<Point>>) = each(
+    (shore, [above]),
+    (frame, [above, below]),
+    (shore + [tip] + above[1..].reversed(), []),
+    ([tip] + lower + upper.reversed() + [tip] + west, []),
+    (frame, [lake + [tip] + upper + lower.reversed()]),
+  )
+
+  given = Polygon {
+    outline: redrawn(outline, edit rng),
+    holes: holes.map(hole => redrawn(hole, edit rng)),
+  }
+
+  fillings = given.holes.filter(_ => rng.chance(0.5))
+  polygons = [given] + fillings.map(hole => Polygon { outline: hole })
+  regions = polygons.map(shape => Region { kind: 0, outline: shape.outline, holes: shape.holes })
+  expect roughen(regions, wild, seed).polygons(0) == polygons
+  expect roughen(regions, wild, seed, tolerance: 1.0).polygons(0) == polygons
+}
