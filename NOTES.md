@@ -28,7 +28,7 @@ The first four hold at every depth, at every detail and in every window, with or
 - The default tolerance is 1e-12 of the largest coordinate of any corner. A map that's tiny beside its distance from the origin needs a smaller one.
 - A distance of exactly the tolerance is within it.
 - A corner that's given within 0.15 of the tolerance of an edge stays on that edge, however joining moves the two, unless it's moved past the edge's end.
-- A tolerance doesn't fold a sharp tip or notch flat, unless a corner of one side is within 0.3 of the tolerance of the other. A folded notch becomes a slit, and a folded tip is refused.
+- A tolerance doesn't fold a sharp tip or notch flat, unless a corner of one side is within 0.3 of the tolerance of the other. A folded notch becomes a slit, and a folded tip is refused. The same goes for a tip where a region's rings touch, and for a narrow neck of its ground between a corner and a side.
 - Coordinates may be up to ±1e300.
 - A landmark that's exactly on a border is refused, since it's in neither region. It's judged by the borders as they are once corners have been joined.
 - If joining corners flattens a ring, or gives regions a fault that they didn't have as given, the refusal blames the tolerance and names one of them. A region whose own rings are only right once they're joined is judged as it is then.

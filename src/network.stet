@@ -48,7 +48,7 @@ pub fn Network.new(polygons: [Polygon], tolerance: F64) -> Network fails Problem
 
   given = polygons.flat_map(polygon => [polygon.outline] + polygon.holes)
   owners = owners_of_rings(polygons)
-  rings = welding.weld(given, tolerance) catch flattened {
+  rings = welding.weld(given, tolerance, owners) catch flattened {
     fail Problem.flat_ring(owners[flattened.ring])
   }
 

@@ -3,6 +3,7 @@
 
 import ./bounds { Bounds }
 import ./bounds_tree { BoundsTree }
+import ./locator { is_west_of }
 import ./plane { Point, Segment, direction, distance, has_nan, precedes }
 import ./subsequence { passes_through }
 
@@ -33,7 +34,11 @@ pub data Flattened { ring: Size }
 // earlier one that did, and then it joins one that stays. An edge that passes that near to a corner
 // gains it, unless that would fold a tip flat. No ring has the same corner twice in a row, or ends
 // with its first one.
-pub fn weld(rings: [List<Point>], tolerance: F64) -> List<List<Point>> fails Flattened {
+//
+// `owners` has each ring's region, in order. Without it, a tip is only seen where a ring turns
+// back.
+pub fn weld(rings: [List<Point>], tolerance: F64, owners: [Size] = []) -> List<List<Point>>
+    fails Flattened {
   claim if succeeds {
     result.size == rings.size
       and every i, ring in result { is_welded(ring, rings[i], points_of(rings), tolerance) }
@@ -42,7 +47,8 @@ pub fn weld(rings: [List<Point>], tolerance: F64) -> List<List<Point>> fails Fla
   points = rings.flat_map(ring => ring)
   tree = BoundsTree(points.map(Bounds.of_point))
   joined = join_corners(points, tree, tolerance)
-  refuse_flattened_rings(rings, joined)
+  joined_rings = cut_like(rings, joined)
+  refuse_flattened_rings(joined_rings)
   touches_an_edge = List.filled(points.size, false)
   var corners = Corners { given: points, tree, joined, touches_an_edge, tolerance }
   corners.find_touches(rings)
@@ -50,28 +56,44 @@ pub fn weld(rings: [List<Point>], tolerance: F64) -> List<List<Point>> fails Fla
   for share in shorter_shares {
     folded = welded.flat_map(ring => folded_corners(ring))
     if folded.is_empty() { break }
-    for corner in folded { corners.shortened_ranges[key_of(corner)] = tolerance * share }
+    corners.shorten_ranges(folded, share)
+    welded = weld_rings(rings, corners)
+  }
+
+  // Where a region's rings touch, a tip's two sides needn't follow each other in one ring.
+  for share in shorter_shares {
+    squeezed = squeezed_corners(joined_rings, welded, owners)
+    if squeezed.is_empty() { break }
+    corners.shorten_ranges(squeezed, share)
     welded = weld_rings(rings, corners)
   }
 
   welded
 }
 
+// Cuts a list of points into rings of the same sizes as the given ones.
+fn cut_like(rings: [List<Point>], points: [Point]) -> List<List<Point>> {
+  var start = 0
+  rings.map(ring => {
+    start += ring.size
+    copy points[start - ring.size..start]
+  })
+}
+
 // A tolerance that's far too wide puts much of the map in range of each edge, so it's refused
 // before any edge looks for corners to gain.
-fn refuse_flattened_rings(rings: [List<Point>], joined: [Point]) {
-  var thin: Size? = none, start = 0
+fn refuse_flattened_rings(rings: [List<Point>]) {
+  var thin: Size? = none
   for i, ring in rings {
-    own = joined[start..start + ring.size]
-    start += ring.size
-    if own.size < 3 { continue }
-    second = own.first_where(corner => corner != own[0]) else fail Flattened { ring: i }
-    if thin is none and own.all(corner => corner == own[0] or corner == second) { thin = i }
+    if ring.size < 3 { continue }
+    second = ring.first_where(corner => corner != ring[0]) else fail Flattened { ring: i }
+    if thin is none and ring.all(corner => corner == ring[0] or corner == second) { thin = i }
   }
 
   // A ring with two corners may yet gain a third. But edges that don't cross are at most three
   // times as many as their corners, which only gives enough sides for two rings to a corner.
-  if thin is some(ring) and rings.size > 2 * Set.of(joined.map(key_of)).size {
+  if thin is some(ring)
+      and rings.size > 2 * Set.of(rings.flat_map(corners => corners.map(key_of))).size {
     fail Flattened { ring }
   }
 }
@@ -254,6 +276,12 @@ fn Corners.range_of(self, corner: Point) -> F64 {
   @shortened_ranges.get(key_of(corner)) else @tolerance
 }
 
+fn Corners.shorten_ranges(edit self, corners: [Point], share: F64) {
+  for corner in corners {
+    @shortened_ranges[key_of(corner)] = min(@range_of(corner), @tolerance * share)
+  }
+}
+
 fn key_of(corner: Point) -> CornerKey { (corner.x.bits(), corner.y.bits()) }
 
 // Returns the corners that a ring passes on its way to a tip, and again on the way straight back.
@@ -272,6 +300,55 @@ fn folded_corners(ring: [Point]) -> List<Point> {
   }
 
   folded
+}
+
+// Returns the corners that have squeezed some of a region's ground to no width, by being gained.
+fn squeezed_corners(joined: [List<Point>], welded: [List<Point>], owners: [Size]) -> List<Point> {
+  var squeezed = List<Point>(), end = 0
+  for region in owners.chunks_by(owner => owner) {
+    start = end
+    end += region.size
+    (before, after) = (sides_of(joined[start..end]), sides_of(welded[start..end]))
+    if after.size > before.size { squeezed.append(squeezed_in_region(before, after)) }
+  }
+
+  squeezed
+}
+
+fn squeezed_in_region(before: [Segment], after: [Segment]) -> List<Point> {
+  var gains = Map<CornerKey, Int>()
+  for side in after { gains.increment(key_of(side.from)) }
+  for side in before { gains.get_or_insert(key_of(side.from), 0) -= 1 }
+  suspects =
+    doubled(after).filter(side => [side.from, side.to].any(end => gains.get(key_of(end)) != 0))
+  if suspects.is_empty() { return [] }
+
+  // A slit is run along twice too, but it has the region's ground on both sides.
+  tree = BoundsTree(after.map(Bounds.of_segment))
+  suspects
+    .filter(side => not is_enclosed((side.from + side.to) * 0.5, after, tree))
+    .flat_map(side => [side.from, side.to])
+    .filter(end => gains.get(key_of(end)) != 0)
+}
+
+fn sides_of(rings: [List<Point>]) -> List<Segment> {
+  rings.flat_map(ring => edges_of(ring)).filter(side => side.from != side.to)
+}
+
+// Returns the sides that join the same two corners as an earlier one.
+fn doubled(sides: [Segment]) -> List<Segment> {
+  var seen = Set<(CornerKey, CornerKey)>(), found = List<Segment>()
+  for side in sides.map(eastward) {
+    key = (key_of(side.from), key_of(side.to))
+    if seen.has(key) { found.push(side) } else { seen.add(key) }
+  }
+
+  found
+}
+
+fn is_enclosed(point: Point, sides: [Segment], tree: BoundsTree) -> Bool {
+  westward = Bounds { low: Point { x: -F64.infinity(), y: point.y }, high: point }
+  tree.overlapping(westward).count(i => is_west_of(sides[i], point)) % 2 == 1
 }
 
 // Returns each of the corners once, in order from the edge's start.
