@@ -72,11 +72,13 @@ fn Segment.estimated_side_of(self, point: Point) -> Side? {
 fn Segment.exact_side_of(self, point: Point) -> Side {
   claim result == side_for(@turn_to(point))
 
-  sign = @exact_turn_to(point).sign()
-  if sign > 0 { :left } else if sign < 0 { :right } else { :on }
+  order = @exact_turn_to(point).compare(Integer.from_int(0))
+  if order > 0 { :left } else if order < 0 { :right } else { :on }
 }
 
 fn Segment.exact_turn_to(self, point: Point) -> Integer {
+  claim result.value() == @turn_to(point)
+
   leftward = exact_difference(@to.x, @from.x).mul(exact_difference(point.y, @from.y))
   rightward = exact_difference(@to.y, @from.y).mul(exact_difference(point.x, @from.x))
   leftward.sub(rightward)
