@@ -51,4 +51,4 @@ The first four hold at every depth, at every detail and in every window, with or
 - Places don't round corners, landmarks, windows or clicks.
 - Where a rounded bend would break a rule, another is tried, and if none fits, the piece stays straight.
 - A rounded bend has to fit in the same room as any other: within its piece's reach, and strictly in its own share of the space beside each border and landmark, both as floats and as printed.
-- An edge's first bend may be rounded onto its straight line. Its halves are then bent off the line if they have room, which one has if the edge is 9 last places long and has 4 beside its middle.
+- An edge's first bend may be rounded onto its straight line. Its halves are then bent off the line if they have room. So an edge that's at least 9 last places long, with 4 of room beside its middle, is never dead straight from depth 2 on.

@@ -66,7 +66,7 @@ The last four calls fail with a `ViewProblem` if a detail isn't a finite number 
 - **A window** is an upright rectangle that includes its sides. Inside it, the picture is exactly the one that you'd get with no window, so tiles join and panning moves nothing. A piece is left straight if its reach misses the window. That's the rectangle around it, grown by half its length times its roughness. You get every region and border that shows, and perhaps some whose edges' reaches only meet the window. Nothing is clipped, so rings are whole and borders run from corner to corner.
 - **A click** is judged exactly. On a border or a corner, it goes to the lowest-numbered region that touches it.
 - **Places** are from 0, for whole numbers, to 9. Each bend is rounded to that many decimal places, with a tie going away from zero, so it prints as 4.87 and never as 4.870000000000001 or -0. Your corners aren't rounded. Later bends start from the rounded point, so they may differ from those with no places, but every depth, detail, window and click of one map uses the same points. Borders don't cross or touch in the decimals that they print as, any more than in the floats. If rounding would take a bend out of its corridor, another is tried, and if none fits, the piece stays straight.
-- **Room for a rounded bend.** Whatever the seed, a piece bends if it's at least 4 last places long, and has 2 of room beside its middle on either side. Its room is within its reach, and ends about halfway to another border or a landmark. So bending stops once pieces are a few last places long, and a long edge that's squeezed on both sides may not bend at all, even if that's only at one spot on each. With or without places, so may one that's within a few bits of a landmark or another border.
+- **Room for a rounded bend.** Whatever the seed, a piece bends if it's at least 4 last places long, and has 2 of room beside its middle on either side. Its room is within its reach, and ends about halfway to another border or a landmark. So bending stops once pieces are a few last places long, and a long edge that's squeezed on both sides may not bend at all, even if that's only at one spot on each. With or without places, so may one that's within a few bits of a landmark or another border, or too short for floats to bend.
 
 To see it draw an island, build the demo with `stet build demo/main.stet -o tmp/demo`, and run `tmp/demo > island.svg`. `tmp/demo 0` draws the plain polygons, and `tmp/demo 6 42` another island in more detail.
 
@@ -94,7 +94,7 @@ Bends and fences are proposed in rounded arithmetic, and each is checked as it's
 
 ## What's only tested
 - That good maps are accepted, and that their borders do wander. The proofs would also hold of a package that refused every map, or left it straight.
-- That overlapping regions and twisted rings are refused, and the reason that each refusal gives. It's proved that no map with crossing edges is accepted, but not that none has one region lying inside another.
+- That overlapping regions and twisted rings are refused, and that each refusal's reason is true of the map, which tests/refusals.tests judges on thousands of careless ones. It's proved that no map with crossing edges is accepted, but not that none has one region lying inside another.
 - That regions never come to overlap in that way either, as they would if a coast swallowed an islet whole.
 - That each edge gets the roughness for its two kinds, and that `borders` names the right regions for it.
 - That a detail bends just the pieces that it should, and that a window gives the right regions and borders, once each and in order. They're compared with a plain model, and with the whole map.
@@ -105,7 +105,7 @@ Bends and fences are proposed in rounded arithmetic, and each is checked as it's
 - That bad places, details, windows and points are refused, and good ones accepted.
 - That a window or a click takes about as long on a large map as on a small one, which test/viewer.stet times.
 - That a stray landmark, or a tolerance of any size, doesn't take much longer to check than a good map, which test/mistakes.stet times.
-- That a tolerance closes the gaps between neighbors, and opens none. It's tried on maps of shaken cells and sharp-tipped fields, on borders whose corners are pulled in every direction, and on a wall of bricks in 32-bit floats. One that's barely wider than the gaps can leave a sliver open, or have a good map refused. A good map can also be refused where several different corners are about a tolerance apart, or a tip is narrower than a third of the tolerance.
+- That a tolerance closes the gaps between neighbors, and opens none. It's tried on maps of shaken cells and sharp-tipped fields, on borders whose corners are pulled in every direction, on a wall of bricks in 32-bit floats, and on sharp tips where rings touch. One that's barely wider than the gaps can leave a sliver open, or have a good map refused. A good map can also be refused where several different corners are about a tolerance apart, or a tip is narrower than a third of the tolerance.
 - That a seed draws the same outlines from one version to the next. tests/pinned.tests has some, to the last bit.
 
 The tests also try the proved rules with separate, exact geometry, on maps with slivers, thin wedges, islands, landmarks a billionth of an edge from a border, and floats down to their last bit.
