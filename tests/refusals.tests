@@ -2,8 +2,9 @@
 
 import math { tau }
 import random
-import rugged { Point, Polygon, Problem, Region, roughen }
+import rugged { Point, Polygon, Problem, Region, Window, roughen }
 import ./judge
+import ./messages { message_of }
 import ./rules { wild }
 import ./shapes { point, rectangle, ring }
 
@@ -17,7 +18,7 @@ fn refusal(regions: [Region<Int>], tolerance: F64? = none) -> Problem? {
 }
 
 fn reason(regions: [Region<Int>], tolerance: F64? = none) -> Text {
-  refusal(regions, tolerance).map(problem => "{problem}") else "it's accepted"
+  message_of(() => roughen(regions, wild, 0, tolerance))
 }
 
 test "holes that share a side are blamed, and not the regions that fill them" {
@@ -150,15 +151,74 @@ test "a huge or a tiny overlap is named where it is too" {
   expect refusal(rules.moved(regions, p => p * scale)) == :overlap(0, 1, point(10, 4) * scale)
 }
 
+// Joining its first two corners takes the border past its landmark.
+const cut_short = Region {
+  ..plain(ring([(0, 0), (0, -8), (90, 0), (0, 90)])),
+  landmarks: [point(2, -2)],
+}
+
 test "a good map that a tolerance spoils has the tolerance blamed" {
   flattened = plain(rectangle(0, 0, 5, 5))
   folded = plain(ring([(0, 0), (1000, 0), (1000, 1000), (100, 1)]))
-  cut_short = Region {
-    ..plain(ring([(0, 0), (0, -8), (90, 0), (0, 90)])),
-    landmarks: [point(2, -2)],
-  }
-
   region = each(flattened, folded, cut_short)
   expect refusal([region]) is none
   expect reason([region], tolerance: 10.0).starts_with("a tolerance of 10 distorts region 0")
+}
+
+const west_square = plain(rectangle(0, 0, 10, 10))
+const east_square = Region { ..plain(rectangle(10, 0, 20, 10)), kind: 1 }
+
+test "a coordinate that's too large, and a ring with no area, are each named" {
+  expect reason([plain([point(0, 0), Point { x: 1e301, y: 0.0 }, point(0, 1)])])
+    == "region 0 has a coordinate that's NaN, or beyond ±1e300"
+  expect reason([plain(ring([(0, 0), (1, 1), (2, 2)]))])
+    == "region 0 has an outline or a hole with no area"
+}
+
+test "a roughness that's out of range names the two regions" {
+  expect message_of(() => roughen([west_square, east_square], (_, other) => if other is none {
+    0.0
+  } else {
+    1.5
+  })) == "the roughness between regions 0 and 1 isn't from 0 to 1"
+}
+
+test "a roughness has to be the same either way round, to the last bit" {
+  wildness = [0.1, 0.3]
+  expect message_of(() => roughen([west_square, east_square], (kind, other) => {
+    across = other else return 0.0
+    0.2 + wildness[kind] + wildness[across]
+  })) == "the roughness between regions 0 and 1 depends on which kind is first"
+}
+
+test "a tolerance that's blamed says what it flattens, or where it does harm" {
+  expect reason([plain(rectangle(0, 0, 5, 5))], tolerance: 10.0)
+    == "a tolerance of 10 distorts region 0 too much, and flattens one of its rings"
+  expect reason([cut_short], tolerance: 10.0)
+    == "a tolerance of 10 distorts region 0 too much, near (2, -2)"
+}
+
+fn first_mistake(second: Region<Int>, places: Int? = none) -> Text {
+  message_of(() => roughen([west_square, second], (_, _) => 1.5, places: places))
+}
+
+test "bad places are reported first, then an overlap, a stray landmark and a bad roughness" {
+  overlapping = Region { ..plain(rectangle(5, 5, 15, 15)), landmarks: [point(99, 99)] }
+  expect first_mistake(overlapping, places: 10)
+    == "the number of decimal places has to be from 0 to 9"
+  expect first_mistake(overlapping) == "regions 0 and 1 overlap near (10, 5)"
+  expect first_mistake(Region { ..east_square, landmarks: [point(99, 99)] })
+    == "the landmark at (99, 99) isn't inside region 1"
+  expect first_mistake(east_square)
+    == "the roughness between region 0 and the outside isn't from 0 to 1"
+}
+
+test "a bad detail or window is refused with the reason" {
+  map = roughen([west_square], wild)
+  expect message_of(() => map.polygons_at_detail(0.0))
+    == "the detail has to be a finite number above 0"
+  expect message_of(() => map.polygons_at_detail(1.0, Window {
+    low: point(2, 0),
+    high: point(1, 5),
+  })) == "the window has a low side above its high side"
 }

@@ -5,6 +5,7 @@ import random
 import rugged { Point, Polygon, Region, RoughMap, roughen }
 import ../demo/voronoi
 import ./judge
+import ./messages { message_of }
 import ./shapes { point, rectangle, ring }
 
 // Most borders are as rough as they can be, and the rest are mild or straight.
@@ -13,6 +14,11 @@ pub fn roughness(kind: Int, other: Int?) -> F64 {
 }
 
 pub fn wild(_kind: Int, _other: Int?) -> F64 { 1.0 }
+
+// The map's outer edges are straight.
+pub fn rough_inside(_kind: Int, other: Int?) -> F64 {
+  if other is none { 0.0 } else { 0.9 }
+}
 
 pub fn expect_rules(regions: [Region<Int>], map: RoughMap, depth: Size) {
   straight = map.polygons(0)
@@ -200,4 +206,35 @@ test "editing one end of a map leaves the other end alone" {
   before = roughen(regions, wild).polygon(11, 4)
   _ = regions.remove(0)
   expect roughen(regions, wild).polygon(10, 4) == before
+}
+
+test "a slit is one border, which the outline passes along twice" {
+  outline = ring([(0, 0), (10, 0), (10, 5), (4, 5), (10, 5), (10, 10), (0, 10)])
+  map = roughen([Region { kind: 0, outline }], rough_inside, seed: 7)
+  bend = Point { x: 7.073062509890174, y: 4.176479989835209 }
+  expect map.borders(1).size == 6
+  expect map.borders(1).filter(border => border.neighbor is not none)
+    == [rugged.Border { region: 0, neighbor: 0, points: [point(4, 5), bend, point(10, 5)] }]
+  expect map.polygon(0, 1).outline.count(p => p == bend) == 2
+}
+
+fn points_on_slanting_coast(landmark: Point) -> Int {
+  land = Region {
+    kind: 0,
+    outline: ring([(0, 0), (10, 0), (13, 10), (0, 10)]),
+    landmarks: [landmark],
+  }
+
+  sea = Region { kind: 1, outline: ring([(10, 0), (20, 5), (13, 10)]) }
+  borders = roughen([land, sea], rough_inside, seed: 7).borders(8)
+  [coast] = borders.filter(border => border.neighbor == 1) else panic("there's one coast")
+  coast.points.size
+}
+
+// All three are on the coast as they're typed, but not as floats.
+test "a landmark that's typed on a slanting coast may leave it straight, or be refused" {
+  expect points_on_slanting_coast(Point { x: 10.6, y: 2.0 }) == 257
+  expect points_on_slanting_coast(Point { x: 12.1, y: 7.0 }) == 2
+  expect message_of(() => points_on_slanting_coast(Point { x: 10.3, y: 1.0 }))
+    == "the landmark at (10.3, 1) isn't inside region 0"
 }

@@ -187,3 +187,16 @@ test "a sharp tip is kept, whichever rings its sides belong to" (seed: Int) {
   expect roughen(regions, wild, seed).polygons(0) == polygons
   expect roughen(regions, wild, seed, tolerance: 1.0).polygons(0) == polygons
 }
+
+test "a hairline gap becomes a wide one, unless the tolerance closes it" {
+  east: List<Point> = [
+    Point { x: 10.000001, y: 0.0 },
+    point(20, 0),
+    point(20, 10),
+    Point { x: 10.000001, y: 10.0 },
+  ]
+  regions = [rectangle(0, 0, 10, 10), east].map(outline => Region { kind: 0, outline })
+  click = point(each(9, 10, 11), 5)
+  expect roughen(regions, (_, _) => 0.9, seed: 7).region_at_depth(click, 5) is none
+  expect roughen(regions, (_, _) => 0.9, seed: 7, tolerance: 0.00001).region_at_depth(click, 5) == 0
+}
