@@ -15,10 +15,11 @@ import ./src/bounds { Bounds }
 import ./src/corridor { Roughness, bends_are_kept, bends_are_rounded }
 import ./src/finder { Finder }
 import ./src/locator { Locator, is_off_edges }
-import ./src/network { Boundary, Edge, Network, Step, are_distinct, rings_of, runs_along }
+import ./src/network { Boundary, Edge, Network, Step, are_distinct, runs_along }
 import ./src/overlaps { checked_network, only_meet_at_ends }
 import ./src/plane { estimates_are_right, has_nan }
 import ./src/problem { max_coordinate }
+import ./src/rings { points_of, rings_of }
 import ./src/rounding { Places, is_rounded }
 import ./src/spot {
   Spot, closed, crossings_reverse, joined_paths_add_up, on_reversed_path, on_reversed_segment,
@@ -28,10 +29,9 @@ import ./src/survey {
   RoughEdge, Survey, edge_avoids_landmark, edge_stays_simple, edges_stay_apart, window_keeps_edge,
 }
 import ./src/view { View, plain }
-import ./src/welding { points_of }
 
 pub type Point = plane.Point
-pub type Polygon = network.Polygon
+pub type Polygon = rings.Polygon
 pub type Problem = problem.Problem
 pub type ViewProblem = problem.ViewProblem
 

@@ -2,10 +2,10 @@
 // have been joined, which may only be a symptom. So the regions that they name are checked again,
 // by themselves and as they were given.
 
-import ./network { Polygon, is_flat }
 import ./overlaps { checked_network }
 import ./plane { Point }
 import ./problem { Problem }
+import ./rings { Polygon, is_flat, rings_in }
 
 pub fn true_reason(found: Problem, polygons: [Polygon], tolerance: F64) -> Problem {
   match found {
@@ -38,9 +38,7 @@ fn own_fault(polygons: [Polygon], region: Size, tolerance: F64) -> Problem? {
   none
 }
 
-fn has_flat_ring(polygon: Polygon) -> Bool {
-  is_flat(polygon.outline) or polygon.holes.any(hole => is_flat(hole))
-}
+fn has_flat_ring(polygon: Polygon) -> Bool { rings_in(polygon).any(ring => is_flat(ring)) }
 
 fn is_sound(polygons: [Polygon]) -> Bool {
   _ = checked_network(polygons, 0.0) catch _ { return false }

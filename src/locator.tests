@@ -1,5 +1,6 @@
 import ../tests/shapes { point, rectangle, ring }
-import ./network { Network, Polygon }
+import ./network { Network }
+import ./rings { Polygon }
 
 test "every point near a diamond in a square is located, even those level with a corner" {
   diamond = ring([(0, -4), (4, 0), (0, 4), (-4, 0)])

@@ -4,10 +4,8 @@ part proofs/rings
 
 import ./plane { Point, Segment, has_nan, precedes }
 import ./problem { Problem }
-import ./welding { edges_of, is_welded, normalized, points_of }
-
-// A ring is a list of corners, in either direction. The last one is joined to the first.
-pub data Polygon { outline: List<Point>, holes: List<List<Point>> = [] }
+import ./rings { Polygon, edges_of, is_flat, points_of, rings_of }
+import ./welding { normalized, weld }
 
 // A side that has no region is none.
 pub data Edge { span: Segment, left: Size? = none, right: Size? = none }
@@ -46,54 +44,33 @@ pub fn Network.new(polygons: [Polygon], tolerance: F64) -> Network fails Problem
     are_distinct(result.edges)
   }
 
-  given = polygons.flat_map(polygon => [polygon.outline] + polygon.holes)
-  owners = owners_of_rings(polygons)
-  rings = welding.weld(given, tolerance, owners) catch flattened {
-    fail Problem.flat_ring(owners[flattened.ring])
-  }
+  shapes = weld(polygons, tolerance) catch flattened { fail Problem.flat_ring(flattened.region) }
 
   prove every point in all { has_nan(point) or is_normal(normalized(point)) } by {
     normalized_is_normal(point)
   }
 
   prove if every point in all { not has_nan(point) } {
-    every ring in rings {
-      every corner in ring { is_normal(corner) }
-    }
+    every shape in shapes { has_normal_corners(shape) }
   }
 
-  var builder = Builder {}, boundaries = List<Boundary>(), next = 0
-  spec var welded: List<Polygon> = []
-  for region, polygon in polygons {
-    invariant next == rings_of(polygons[..region]).size
-      and boundaries.size == region
-      and welded.size == region
-    invariant every i, shape in welded { shape.is_welding_of(polygons[i], all, tolerance) }
-    invariant every i, shape in welded { traces(builder.edges, boundaries[i], shape) }
+  var builder = Builder {}, boundaries = List<Boundary>()
+  for region, shape in shapes {
+    invariant boundaries.size == region
+    invariant every i, boundary in boundaries { traces(builder.edges, boundary, shapes[i]) }
     invariant if every point in all { not has_nan(point) } { are_normal(builder.edges) }
 
-    proof rings_are_in_place(polygons, region)
     spec before = builder.edges
-    outline = builder.add_ring(rings[next], region, is_hole: false)
-    holes = builder.add_holes(rings[next + 1..next + 1 + polygon.holes.size], region)
-    spec shape = Polygon { outline: rings[next], holes: rings[next + 1..next + 1 + holes.size] }
-    prove shape.is_welding_of(polygon, all, tolerance)
+    outline = builder.add_ring(shape.outline, region, is_hole: false)
+    holes = builder.add_holes(shape.holes, region)
     prove keeps_spans(builder.edges, before)
     prove traces(builder.edges, Boundary { outline, holes }, shape)
-    spec welded = welded + [shape]
-    next += 1 + holes.size
     boundaries.push(Boundary { outline, holes })
   }
 
   proof no_nan_in_rings(polygons)
   proof edges_are_distinct(builder)
-  Network { edges: builder.edges, boundaries, shapes: proof_only(welded) }
-}
-
-fn owners_of_rings(polygons: [Polygon]) -> List<Size> {
-  var owners = List<Size>()
-  for region, polygon in polygons { owners.grow_by(1 + polygon.holes.size, region) }
-  owners
+  Network { edges: builder.edges, boundaries, shapes: proof_only(shapes) }
 }
 
 // Returns the edges of a map that has nothing but this ring, as the region's outline.
@@ -190,12 +167,6 @@ fn Builder.step_along(edit self, side: Segment) -> Step {
   Step { edge, is_forward }
 }
 
-// Says whether all of a ring's corners are in one line.
-pub fn is_flat(ring: [Point]) -> Bool {
-  to = ring.first_where(corner => corner != ring[0]) else return true
-  ring.all(corner => Segment { from: ring[0], to }.side_of(corner) is :on)
-}
-
 fn key_of(span: Segment) -> SpanKey {
   (span.from.x.bits(), span.from.y.bits(), span.to.x.bits(), span.to.y.bits())
 }
@@ -258,21 +229,4 @@ pub spec fn Network.is_traced(self) -> Bool {
 
   @boundaries.size == @shapes.size
     and every i, shape in @shapes { traces(@edges, @boundaries[i], shape) }
-}
-
-// `all` has every corner of the map that `given` is from.
-pub spec fn Polygon.is_welding_of(self, given: Polygon, all: [Point], tolerance: F64) -> Bool {
-  is_welded(@outline, given.outline, all, tolerance)
-    and @holes.size == given.holes.size
-    and every i, hole in @holes { is_welded(hole, given.holes[i], all, tolerance) }
-}
-
-pub spec fn Polygon.has_nan(self) -> Bool {
-  (any point in @outline { has_nan(point) }) or any hole in @holes {
-    any point in hole { has_nan(point) }
-  }
-}
-
-pub spec fn rings_of(polygons: [Polygon]) -> [List<Point>] {
-  polygons.flat_map(polygon => [polygon.outline] + polygon.holes)
 }

@@ -4,9 +4,10 @@
 
 import ./bounds { Bounds }
 import ./locator { Locator }
-import ./network { Edge, Network, Polygon, are_distinct }
+import ./network { Edge, Network, are_distinct }
 import ./plane { Point, Segment, direction, estimates_are_right, precedes }
 import ./problem { Problem, overlap }
+import ./rings { Polygon }
 import ./spot { Spot, bounds_meet, stays_in_bounds }
 
 pub fn checked_network(polygons: [Polygon], tolerance: F64) -> (Network, Locator) fails Problem {

@@ -2,9 +2,8 @@ import math { tau }
 import random
 import rugged { Region, roughen }
 import ../tests/shapes { point, rectangle, ring }
-import ./network { Polygon }
 import ./plane { Point }
-import ./welding { edges_of }
+import ./rings { edges_of }
 
 fn check(polygons: [Polygon]) {
   regions =

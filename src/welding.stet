@@ -5,6 +5,7 @@ import ./bounds { Bounds }
 import ./bounds_tree { BoundsTree }
 import ./locator { is_west_of }
 import ./plane { Point, Segment, direction, distance, has_nan, precedes }
+import ./rings { Polygon, edges_of, points_of, rings_in, rings_of, sides_of }
 import ./subsequence { passes_through }
 
 // A corner that's given within this part of the tolerance of an edge *touches* it. That's a little
@@ -28,95 +29,134 @@ type Corners {
 type CornerKey = (u64, u64)
 
 // Joining corners has left a ring with too few of them, and the map can't be sound.
-pub data Flattened { ring: Size }
+pub data Flattened { region: Size }
 
-// Returns the rings in the same order. A corner stays put unless it's within the tolerance of an
+// Returns the polygons in the same order. A corner stays put unless it's within the tolerance of an
 // earlier one that did, and then it joins one that stays. An edge that passes that near to a corner
 // gains it, unless that would fold a tip flat. No ring has the same corner twice in a row, or ends
 // with its first one.
-//
-// `owners` has each ring's region, in order. Without it, a tip is only seen where a ring turns
-// back.
-pub fn weld(rings: [List<Point>], tolerance: F64, owners: [Size] = []) -> List<List<Point>>
-    fails Flattened {
+pub fn weld(given: [Polygon], tolerance: F64) -> List<Polygon> fails Flattened {
+  spec all = points_of(rings_of(given))
+
   claim if succeeds {
-    result.size == rings.size
-      and every i, ring in result { is_welded(ring, rings[i], points_of(rings), tolerance) }
+    result.size == given.size
+      and every i, polygon in result { polygon.is_welding_of(given[i], all, tolerance) }
   }
 
-  points = rings.flat_map(ring => ring)
+  points = corners_of(given)
   tree = BoundsTree(points.map(Bounds.of_point))
-  joined = join_corners(points, tree, tolerance)
-  joined_rings = cut_like(rings, joined)
-  refuse_flattened_rings(joined_rings)
+  joined_points = join_corners(points, tree, tolerance)
   touches_an_edge = List.filled(points.size, false)
-  var corners = Corners { given: points, tree, joined, touches_an_edge, tolerance }
-  corners.find_touches(rings)
-  var welded = weld_rings(rings, corners)
+  var corners = Corners { given: points, tree, joined: joined_points, touches_an_edge, tolerance }
+  joined = corners.joined_polygons(given)
+  refuse_flattened_rings(joined)
+  corners.find_touches(given, joined)
+  var welded = weld_polygons(given, joined, corners)
   for share in shorter_shares {
-    folded = welded.flat_map(ring => folded_corners(ring))
+    folded = welded.flat_map(polygon => rings_in(polygon).flat_map(ring => folded_corners(ring)))
     if folded.is_empty() { break }
     corners.shorten_ranges(folded, share)
-    welded = weld_rings(rings, corners)
+    welded = weld_polygons(given, joined, corners)
   }
 
   // Where a region's rings touch, a tip's two sides needn't follow each other in one ring.
   for share in shorter_shares {
-    squeezed = squeezed_corners(joined_rings, welded, owners)
+    squeezed = squeezed_corners(joined, welded)
     if squeezed.is_empty() { break }
     corners.shorten_ranges(squeezed, share)
-    welded = weld_rings(rings, corners)
+    welded = weld_polygons(given, joined, corners)
   }
 
   welded
 }
 
-// Cuts a list of points into rings of the same sizes as the given ones.
-fn cut_like(rings: [List<Point>], points: [Point]) -> List<List<Point>> {
-  var start = 0
-  rings.map(ring => {
-    start += ring.size
-    copy points[start - ring.size..start]
-  })
+fn corners_of(polygons: [Polygon]) -> List<Point> {
+  claim identical(result, points_of(rings_of(polygons)))
+
+  var corners = List<Point>()
+  for done, polygon in polygons {
+    invariant identical(corners, points_of(rings_of(polygons[..done])))
+
+    proof corners_are_in_place(polygons, done)
+    corners.extend(polygon.outline)
+    corners.append(polygon.holes.flat_map(hole => hole))
+  }
+
+  corners
+}
+
+// Returns the polygons that the corners came from, with what each corner has become.
+fn Corners.joined_polygons(self, polygons: [Polygon]) -> List<Polygon> {
+  proved require identical(@given, points_of(rings_of(polygons)))
+  proved require are_joined(@joined, @given, @given, @tolerance)
+
+  claim @are_joinings(result, polygons)
+
+  var joined = List<Polygon>(), start = 0
+  for done, polygon in polygons {
+    invariant start == points_of(rings_of(polygons[..done])).size
+    invariant @are_joinings(joined, polygons[..done])
+
+    proof corners_are_in_place(polygons, done)
+    var end = start + polygon.outline.size
+    outline = copy @joined[start..end]
+    var holes = List<List<Point>>()
+    for count, hole in polygon.holes {
+      invariant end == start + polygon.outline.size + points_of(polygon.holes[..count]).size
+      invariant holes.size == count
+      invariant every i, ring in holes { are_joined(ring, polygon.holes[i], @given, @tolerance) }
+
+      holes.push(copy @joined[end..end + hole.size])
+      end += hole.size
+    }
+
+    joined.push(Polygon { outline, holes })
+    start = end
+  }
+
+  joined
 }
 
 // A tolerance that's far too wide puts much of the map in range of each edge, so it's refused
 // before any edge looks for corners to gain.
-fn refuse_flattened_rings(rings: [List<Point>]) {
+fn refuse_flattened_rings(polygons: [Polygon]) {
   var thin: Size? = none
-  for i, ring in rings {
-    if ring.size < 3 { continue }
-    second = ring.first_where(corner => corner != ring[0]) else fail Flattened { ring: i }
-    if thin is none and ring.all(corner => corner == ring[0] or corner == second) { thin = i }
+  for region, polygon in polygons {
+    for ring in rings_in(polygon) {
+      if ring.size < 3 { continue }
+      second = ring.first_where(corner => corner != ring[0]) else fail Flattened { region }
+      if thin is none and ring.all(corner => corner == ring[0] or corner == second) {
+        thin = region
+      }
+    }
   }
 
   // A ring with two corners may yet gain a third. But edges that don't cross are at most three
   // times as many as their corners, which only gives enough sides for two rings to a corner.
-  if thin is some(ring)
-      and rings.size > 2 * Set.of(rings.flat_map(corners => corners.map(key_of))).size {
-    fail Flattened { ring }
-  }
+  region = thin else return
+  ring_count = polygons.sum(polygon => 1 + polygon.holes.size)
+  if ring_count > 2 * Set.of(corners_of(polygons).map(key_of)).size { fail Flattened { region } }
 }
 
-fn weld_rings(rings: [List<Point>], corners: Corners) -> List<List<Point>> {
-  spec points = points_of(rings)
+fn weld_polygons(given: [Polygon], joined: [Polygon], corners: Corners) -> List<Polygon> {
+  proved require corners.are_joinings(joined, given)
+  proved require are_joined(corners.joined, corners.given, corners.given, corners.tolerance)
 
-  proved require are_joined(corners.joined, points, points, corners.tolerance)
-
-  claim result.size == rings.size
-  claim every i, ring in result { is_welded(ring, rings[i], points, corners.tolerance) }
-
-  var welded = List<List<Point>>(), start = 0
-  for done, ring in rings {
-    invariant welded.size == done and start == points_of(rings[..done]).size
-    invariant every i, earlier in welded { is_welded(earlier, rings[i], points, corners.tolerance) }
-
-    own = corners.joined[start..start + ring.size]
-    welded.push(weld_ring(ring, own, corners))
-    start += ring.size
+  claim result.size == given.size
+  claim every i, polygon in result {
+    polygon.is_welding_of(given[i], corners.given, corners.tolerance)
   }
 
-  welded
+  List.filled_by(given.size, region => {
+    (before, after) = (given[region], joined[region])
+    Polygon {
+      outline: weld_ring(before.outline, after.outline, corners),
+      holes: List.filled_by(
+        before.holes.size,
+        i => weld_ring(before.holes[i], after.holes[i], corners),
+      ),
+    }
+  })
 }
 
 // `ring` has what each corner of `given` has become.
@@ -140,10 +180,6 @@ fn weld_ring(given: [Point], ring: [Point], corners: Corners) -> List<Point> {
   }
 
   points
-}
-
-pub fn edges_of(ring: [Point]) -> List<Segment> {
-  List.filled_by(ring.size, i => Segment { from: ring[i], to: ring[(i + 1) % ring.size] })
 }
 
 // Returns the corner that each point has become.
@@ -233,17 +269,14 @@ fn Corners.along(self, edge: Segment, given: Segment) -> List<Point> {
   found + @near(Segment { from, to: edge.to })
 }
 
-fn Corners.find_touches(edit self, rings: [List<Point>]) {
-  var start = 0
-  for ring in rings {
-    edges = edges_of(@joined[start..start + ring.size])
-    for i, given in edges_of(ring) {
-      for position in @passed_by(edges[i], given, @tolerance * touching_share) {
+fn Corners.find_touches(edit self, given: [Polygon], joined: [Polygon]) {
+  for region, polygon in given {
+    edges = sides_of(joined[region])
+    for i, given_edge in sides_of(polygon) {
+      for position in @passed_by(edges[i], given_edge, @tolerance * touching_share) {
         @touches_an_edge[position] = true
       }
     }
-
-    start += ring.size
   }
 }
 
@@ -303,12 +336,11 @@ fn folded_corners(ring: [Point]) -> List<Point> {
 }
 
 // Returns the corners that have squeezed some of a region's ground to no width, by being gained.
-fn squeezed_corners(joined: [List<Point>], welded: [List<Point>], owners: [Size]) -> List<Point> {
-  var squeezed = List<Point>(), end = 0
-  for region in owners.chunks_by(owner => owner) {
-    start = end
-    end += region.size
-    (before, after) = (sides_of(joined[start..end]), sides_of(welded[start..end]))
+fn squeezed_corners(joined: [Polygon], welded: [Polygon]) -> List<Point> {
+  var squeezed = List<Point>()
+  for region, polygon in welded {
+    before = sides_of(joined[region]).filter(side => side.from != side.to)
+    after = sides_of(polygon).filter(side => side.from != side.to)
     if after.size > before.size { squeezed.append(squeezed_in_region(before, after)) }
   }
 
@@ -329,10 +361,6 @@ fn squeezed_in_region(before: [Segment], after: [Segment]) -> List<Point> {
     .filter(side => not is_enclosed((side.from + side.to) * 0.5, after, tree))
     .flat_map(side => [side.from, side.to])
     .filter(end => gains.get(key_of(end)) != 0)
-}
-
-fn sides_of(rings: [List<Point>]) -> List<Segment> {
-  rings.flat_map(ring => edges_of(ring)).filter(side => side.from != side.to)
 }
 
 // Returns the sides that join the same two corners as an earlier one.
@@ -417,4 +445,26 @@ spec fn without_repeats(ring: [Point], count: Int) -> [Point] {
   without_repeats(ring, count - 1) + if corner == ring[count % ring.size] { [] } else { [corner] }
 }
 
-pub spec fn points_of(rings: [List<Point>]) -> [Point] { rings.flat_map(ring => ring) }
+spec fn Corners.are_joinings(self, joined: [Polygon], given: [Polygon]) -> Bool {
+  joined.size == given.size and every i, polygon in joined {
+    are_joined(polygon.outline, given[i].outline, @given, @tolerance)
+      and polygon.holes.size == given[i].holes.size
+      and every j, hole in polygon.holes { are_joined(hole, given[i].holes[j], @given, @tolerance) }
+  }
+}
+
+proof fn corners_are_in_place(polygons: [Polygon], i: Int) {
+  spec before = points_of(rings_of(polygons[..i]))
+  spec after = points_of(rings_of(polygons[..i + 1]))
+
+  require 0 <= i < polygons.size
+
+  claim identical(after, before + polygons[i].outline + points_of(polygons[i].holes))
+  claim identical(points_of(rings_of(polygons)), after + points_of(rings_of(polygons[i + 1..])))
+
+  prove identical(
+    rings_of(polygons[..i + 1]),
+    rings_of(polygons[..i]) + [polygons[i].outline] + polygons[i].holes,
+  )
+  prove identical(rings_of(polygons), rings_of(polygons[..i + 1]) + rings_of(polygons[i + 1..]))
+}

@@ -3,39 +3,45 @@ import random
 
 fn ring(pairs: [(F64, F64)]) -> List<Point> { pairs.map(((x, y)) => Point { x, y }) }
 
+// Each ring is the outline of a region of its own.
+fn weld_outlines(outlines: [List<Point>], tolerance: F64) -> List<List<Point>> {
+  weld(outlines.map(outline => Polygon { outline }), tolerance).map(polygon => polygon.outline)
+}
+
 test "repeated corners are dropped, including one that closes the ring" {
   given = ring([(0.0, 0.0), (1.0, 0.0), (1.0, 0.0), (0.0, 1.0), (-0.0, 0.0)])
-  expect weld([given], 0.0) == [ring([(0.0, 0.0), (1.0, 0.0), (0.0, 1.0)])]
-  expect weld([[], ring([(1.0, 1.0)])], 0.0).all(points => points.is_empty())
+  expect weld_outlines([given], 0.0) == [ring([(0.0, 0.0), (1.0, 0.0), (0.0, 1.0)])]
+  expect weld_outlines([[], ring([(1.0, 1.0)])], 0.0).all(points => points.is_empty())
 }
 
 test "corners within the tolerance become the first of them" {
   first = ring([(0.0, 0.0), (0.3, 0.0), (0.0, 1.0)])
   second = ring([(0.1 + 0.2, 0.0), (1.0, 1.0), (0.0, 1.0)])
-  expect weld([first, second], 1e-12) == [first, ring([(0.3, 0.0), (1.0, 1.0), (0.0, 1.0)])]
-  expect weld([first, second], 0.0) == [first, second]
+  expect weld_outlines([first, second], 1e-12)
+    == [first, ring([(0.3, 0.0), (1.0, 1.0), (0.0, 1.0)])]
+  expect weld_outlines([first, second], 0.0) == [first, second]
 }
 
 test "an edge gains the corners that are on it, in its own direction" {
   large = ring([(0.0, 0.0), (3.0, 3.0), (0.0, 3.0)])
   small = ring([(1.0, 1.0), (2.0, 1.0), (2.0, 2.0)])
   expected = ring([(0.0, 0.0), (1.0, 1.0), (2.0, 2.0), (3.0, 3.0), (0.0, 3.0)])
-  expect weld([large, small], 0.0) == [expected, small]
-  expect weld([large.reversed(), small], 0.0) == [expected.reversed(), small]
+  expect weld_outlines([large, small], 0.0) == [expected, small]
+  expect weld_outlines([large.reversed(), small], 0.0) == [expected.reversed(), small]
 }
 
 test "an edge gains a corner that only misses it by rounding" {
   large = ring([(0.0, 0.0), (3.0, 1.0), (0.0, 1.0)])
   small = ring([(0.0, 0.0), (1.0, 0.0), (1.0, 1.0 / 3.0)])
-  expect weld([large, small], 1e-12)[0] == [large[0], small[2], large[1], large[2]]
-  expect weld([large, small], 0.0)[0] == large
+  expect weld_outlines([large, small], 1e-12)[0] == [large[0], small[2], large[1], large[2]]
+  expect weld_outlines([large, small], 0.0)[0] == large
 }
 
 test "two copies of a corner stay together, though only one is in range of an earlier corner" {
   earlier = ring([(0.0, 0.0), (-9.0, 9.0), (-9.0, -9.0)])
   north = ring([(0.99, 0.0), (20.0, 0.0), (9.0, 9.0)])
   south = ring([(1.01, 0.0), (9.0, -9.0), (20.0, 0.0)])
-  welded = weld(each([earlier, north, south], [earlier, south, north]), 1.0)
+  welded = weld_outlines(each([earlier, north, south], [earlier, south, north]), 1.0)
   expect welded[0] == earlier and welded[1][0] == south[0] and welded[2][0] == south[0]
 }
 
@@ -44,7 +50,7 @@ test "two copies of a corner stay together, though they're halfway between two o
   east = ring([(0.8, 0.0), (9.0, -1.0), (9.0, 1.0)])
   first = ring([(-0.01, 0.0), (0.0, 9.0), (-2.0, 9.0)])
   second = ring([(0.01, 0.0), (2.0, 9.0), (0.0, 9.0)])
-  welded = weld([west, east, first, second], 1.0)
+  welded = weld_outlines([west, east, first, second], 1.0)
   expect welded[2][0] == west[0] and welded[3][0] == west[0]
 }
 
@@ -54,7 +60,7 @@ test "the tolerance is a distance, from a corner or from an edge" {
   off_corner = Point { x: -3.0, y: -4.0 } * scale
   off_edge = Point { x: 20.0, y: 15.0 } + Point { x: 3.0, y: -4.0 } * scale
   small: List<Point> = [off_corner, Point { x: 20.0, y: -20.0 }, off_edge]
-  welded = weld([large, small], 5.0)
+  welded = weld_outlines([large, small], 5.0)
   expect welded[0].has(off_edge) == is_near
   expect welded[1][0] == if is_near { large[0] } else { off_corner }
 }
@@ -62,7 +68,7 @@ test "the tolerance is a distance, from a corner or from an edge" {
 test "a third corner is gained by both rings or neither, though only one ring's edge is moved" {
   straight = ring([(20.0, 20.0), (0.0, 0.0), (40.0, 0.0)])
   bent = ring([(20.0, -20.0), (0.0, 0.0), (20.0, 0.0), (40.0, 0.0)])
-  welded = weld([ring([(20.0, -0.8)]), ring([(10.0, 0.8)]), straight, bent], 1.0)
+  welded = weld_outlines([ring([(20.0, -0.8)]), ring([(10.0, 0.8)]), straight, bent], 1.0)
   expect welded[each(2, 3)][1..] == ring([(0.0, 0.0), (20.0, -0.8), (40.0, 0.0)])
 }
 
@@ -70,7 +76,7 @@ test "a third corner is gained by both rings, though it only touches one ring's 
   magnets = [ring([(0.0, -0.9)]), ring([(40.0, -0.9)])]
   upper = ring([(20.0, 20.0), (0.0, 0.05), (40.0, 0.05)])
   lower = ring([(20.0, -20.0), (0.0, -0.05), (40.0, -0.05)])
-  welded = weld(magnets + [ring([(20.0, 0.15)]), upper, lower], 1.0)
+  welded = weld_outlines(magnets + [ring([(20.0, 0.15)]), upper, lower], 1.0)
   expect welded[each(3, 4)][1..] == ring([(0.0, -0.9), (20.0, 0.15), (40.0, -0.9)])
 }
 
@@ -83,7 +89,7 @@ test "the two sides of a slit still gain each other's corners" {
     (50.0, -50.0),
     (50.0, 50.0),
   ])
-  expect weld([given], 1.0) == [given[..3] + [given[1]] + given[3..]]
+  expect weld_outlines([given], 1.0) == [given[..3] + [given[1]] + given[3..]]
 }
 
 test "a ring that zigzags between two points has each corner counted as folded just once" {
@@ -110,6 +116,6 @@ test "rings that run along each other agree, wherever their corners are moved" (
     if rng.chance(0.7) { magnets.push([corner + random_offset(edit rng, 0.9)]) }
   }
 
-  [.., one, other] = weld(magnets + [left, right], 1.0) else panic("no ring is dropped")
+  [.., one, other] = weld_outlines(magnets + [left, right], 1.0) else panic("no ring is dropped")
   expect one[1..] == other[1..]
 }

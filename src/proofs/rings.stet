@@ -13,6 +13,12 @@ spec fn is_normal(point: Point) -> Bool {
   not has_nan(point) and identical(point, normalized(point))
 }
 
+spec fn has_normal_corners(shape: Polygon) -> Bool {
+  (every corner in shape.outline { is_normal(corner) }) and every hole in shape.holes {
+    every corner in hole { is_normal(corner) }
+  }
+}
+
 spec fn are_normal(edges: [Edge]) -> Bool {
   every edge in edges { is_normal(edge.span.from) and is_normal(edge.span.to) }
 }
@@ -30,16 +36,6 @@ proof fn equal_is_identical(a: Point, b: Point) {
 
 proof fn edges_are_distinct(builder: Builder) {
   claim if are_normal(builder.edges) { are_distinct(builder.edges) }
-}
-
-proof fn rings_are_in_place(polygons: [Polygon], i: Int) {
-  require 0 <= i < polygons.size
-
-  claim identical(
-    rings_of(polygons[..i + 1]),
-    rings_of(polygons[..i]) + [polygons[i].outline] + polygons[i].holes,
-  )
-  claim identical(rings_of(polygons), rings_of(polygons[..i + 1]) + rings_of(polygons[i + 1..]))
 }
 
 proof fn no_nan_in_rings(polygons: [Polygon]) {
