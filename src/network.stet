@@ -2,10 +2,10 @@
 
 part proofs/rings
 
-import ./plane { Point, Segment, has_nan, precedes }
+import ./plane { Point, Segment, has_nan, normalized, precedes }
 import ./problem { Problem }
 import ./rings { Polygon, edges_of, is_flat, points_of, rings_of }
-import ./welding { normalized, weld }
+import ./welding { weld }
 
 // A side that has no region is none.
 pub data Edge { span: Segment, left: Size? = none, right: Size? = none }

@@ -15,6 +15,19 @@ pub data Segment { from: Point, to: Point }
 // Orders points by x, and then by y.
 pub fn precedes(a: Point, b: Point) -> Bool { a.x < b.x or (a.x == b.x and a.y < b.y) }
 
+// Adding 0 turns -0 into 0, so that equal corners have the same bits.
+pub fn normalized(point: Point) -> Point {
+  // The claims about corners call this too, so they couldn't tell if it moved one.
+  claim result == point or has_nan(point)
+
+  Point { x: point.x + 0.0, y: point.y + 0.0 }
+}
+
+// A point's bits, for a Map or a Set.
+pub type PointKey = (u64, u64)
+
+pub fn key_of(point: Point) -> PointKey { (point.x.bits(), point.y.bits()) }
+
 pub fn is_finite(point: Point) -> Bool { point.x.is_finite() and point.y.is_finite() }
 
 // Unlike Vec2's own length, this neither overflows on a huge map nor vanishes on a tiny one.
@@ -28,6 +41,12 @@ pub fn turned_right(vector: Point) -> Point { Point { x: vector.y, y: -vector.x 
 pub fn Segment.length(self) -> F64 { distance(@from, @to) }
 pub fn Segment.reversed(self) -> Segment { Segment { from: @to, to: @from } }
 pub fn Segment.ends_at(self, point: Point) -> Bool { point == @from or point == @to }
+
+// Turns a segment to start at the end that precedes the other. Neighbors run along an edge in
+// opposite directions, and rounding mustn't make them disagree about it.
+pub fn eastward(segment: Segment) -> Segment {
+  if precedes(segment.from, segment.to) { segment } else { segment.reversed() }
+}
 
 // Returns the segment's nearest point to the given one, up to rounding.
 pub fn Segment.nearest_to(self, point: Point) -> Point {

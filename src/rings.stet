@@ -20,6 +20,22 @@ pub fn sides_of(polygon: Polygon) -> List<Segment> {
   edges_of(polygon.outline) + polygon.holes.flat_map(hole => edges_of(hole))
 }
 
+// Returns every corner of a map, ring after ring.
+pub fn corners_of(polygons: [Polygon]) -> List<Point> {
+  claim identical(result, points_of(rings_of(polygons)))
+
+  var corners = List<Point>()
+  for done, polygon in polygons {
+    invariant identical(corners, points_of(rings_of(polygons[..done])))
+
+    proof corners_are_in_place(polygons, done)
+    corners.extend(polygon.outline)
+    corners.append(polygon.holes.flat_map(hole => hole))
+  }
+
+  corners
+}
+
 // Says whether all of a ring's corners are in one line.
 pub fn is_flat(ring: [Point]) -> Bool {
   to = ring.first_where(corner => corner != ring[0]) else return true
@@ -44,3 +60,19 @@ pub spec fn rings_of(polygons: [Polygon]) -> [List<Point>] {
 }
 
 pub spec fn points_of(rings: [List<Point>]) -> [Point] { rings.flat_map(ring => ring) }
+
+pub proof fn corners_are_in_place(polygons: [Polygon], i: Int) {
+  spec before = points_of(rings_of(polygons[..i]))
+  spec after = points_of(rings_of(polygons[..i + 1]))
+
+  require 0 <= i < polygons.size
+
+  claim identical(after, before + polygons[i].outline + points_of(polygons[i].holes))
+  claim identical(points_of(rings_of(polygons)), after + points_of(rings_of(polygons[i + 1..])))
+
+  prove identical(
+    rings_of(polygons[..i + 1]),
+    rings_of(polygons[..i]) + [polygons[i].outline] + polygons[i].holes,
+  )
+  prove identical(rings_of(polygons), rings_of(polygons[..i + 1]) + rings_of(polygons[i + 1..]))
+}

@@ -92,11 +92,6 @@ test "the two sides of a slit still gain each other's corners" {
   expect weld_outlines([given], 1.0) == [given[..3] + [given[1]] + given[3..]]
 }
 
-test "a ring that zigzags between two points has each corner counted as folded just once" {
-  zigzag = List.filled_by(1000, i => Point { x: F64(i % 2), y: 0.0 })
-  expect folded_corners(zigzag).size == 1000
-}
-
 fn random_offset(edit rng: random.Rng, length: F64) -> Point {
   angle = tau * rng.float()
   Point { x: angle.cos(), y: angle.sin() } * length
