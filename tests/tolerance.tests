@@ -200,3 +200,10 @@ test "a hairline gap becomes a wide one, unless the tolerance closes it" {
   expect roughen(regions, (_, _) => 0.9, seed: 7).region_at_depth(click, 5) is none
   expect roughen(regions, (_, _) => 0.9, seed: 7, tolerance: 0.00001).region_at_depth(click, 5) == 0
 }
+
+// This map would be refused if squeezed tips were opened before folded ones.
+test "a sharp notch is kept, and so is the sharp tip beside it" {
+  outline = ring([(3, 3), (6, 2), (1, 4), (10, 2), (5, 0)])
+  expect roughen([Region { kind: 0, outline }], wild, tolerance: 1.0).polygon(0, 0).outline
+    == outline
+}
