@@ -8,9 +8,15 @@
 
 pub module
 
-part promises, proofs/corners, proofs/outlines, proofs/places, proofs/refinement, proofs/windows
+part promises
+part src/checks
+part proofs/corners
+part proofs/outlines
+part proofs/places
+part proofs/refinement
+part proofs/windows
 
-import ./src/blame { true_reason }
+import ./src/blame { Symptom, reason_for }
 import ./src/bounds { Bounds }
 import ./src/corridor { Roughness, bends_are_kept, bends_are_rounded }
 import ./src/finder { Finder }
@@ -34,10 +40,6 @@ pub type Point = plane.Point
 pub type Polygon = rings.Polygon
 pub type Problem = problem.Problem
 pub type ViewProblem = problem.ViewProblem
-
-// This part of the corners' largest coordinate is the default tolerance. It's a few thousand
-// rounding errors.
-const relative_tolerance = 1e-12
 
 // An outline or a hole may run in either direction, and needn't repeat its first corner.
 pub data Region<Kind> {
@@ -83,6 +85,9 @@ pub type RoughMap { network: Network, locator: Locator, survey: Survey }
 //
 // With `places`, from 0 to 9, each bend is rounded to that many decimal places. Corners aren't. A
 // piece that has no room for a rounded bend is left straight.
+//
+// Only the first mistake is reported. The coordinates are checked first, then the tolerance, the
+// places, the rings, the landmarks and the roughness.
 pub fn roughen<Kind: Copy>(
   regions: [Region<Kind>],
   roughness: fn(Kind, Kind?) -> F64,
@@ -111,26 +116,16 @@ pub fn roughen<Kind: Copy>(
     result.survey.places is some(kept) and kept == given
   }
 
-  largest = largest_coordinate(regions)
-  slack = tolerance else (largest * relative_tolerance)
-  if not (slack >= 0.0 and slack.is_finite()) { fail :bad_tolerance }
-  checked_places = places.map(count => Places.of(count) else fail Problem.bad_places)
-
-  polygons = regions.map(region => region.polygon())
-  (network, locator) = checked_network(polygons, slack) catch found {
-    fail true_reason(found, polygons, slack)
-  }
-
-  landmarks = checked_landmarks(regions, locator) catch found {
-    fail true_reason(found, polygons, slack)
-  }
-
+  refuse_bad_coordinates(regions)
+  slack = checked_tolerance(tolerance, regions)
+  rounding = checked_places(places)
+  (network, locator, landmarks) = checked_layout(regions, slack)
   edges = network.edges.map(edge => RoughEdge {
     span: edge.span,
-    roughness: roughness_of(edge, regions, roughness),
+    roughness: checked_roughness(edge, regions, roughness),
   })
 
-  RoughMap { network, locator, survey: Survey(edges, landmarks, seed, checked_places) }
+  RoughMap { network, locator, survey: Survey(edges, landmarks, seed, rounding) }
 }
 
 // Returns each region's polygon, in the order that the regions were given. Every ring starts at
@@ -280,79 +275,6 @@ fn RoughMap.walk(self, steps: [Step], view: View, cache: [List<Point>]) -> List<
   }
 
   points
-}
-
-// Landmarks are checked but not counted, since one that's far off the map mustn't flatten it.
-fn largest_coordinate<Kind>(regions: [Region<Kind>]) -> F64 fails Problem {
-  claim if succeeds {
-    every region in regions { not region.has_nan() }
-  }
-
-  var largest = 0.0
-  for position, region in regions {
-    points = region.outline + region.holes.flat_map(hole => hole) + region.landmarks
-    corner_count = points.size - region.landmarks.size
-    for done, point in points {
-      invariant every earlier in points[..done] { not has_nan(earlier) }
-
-      is_in_range = point.x.abs() <= max_coordinate and point.y.abs() <= max_coordinate
-      if not is_in_range { fail :bad_coordinate(position) }
-      if done < corner_count { largest = max(largest, max(point.x.abs(), point.y.abs())) }
-    }
-  }
-
-  largest
-}
-
-// Returns all of the regions' landmarks, if each is in its own.
-fn checked_landmarks<Kind>(regions: [Region<Kind>], locator: Locator) -> List<Point> fails Problem {
-  claim if succeeds {
-    identical(result, regions.flat_map(region => region.landmarks))
-  }
-
-  claim if succeeds { are_off_edges(result, locator.edges) }
-
-  for position, region in regions {
-    invariant every earlier in regions[..position] {
-      are_off_edges(earlier.landmarks, locator.edges)
-    }
-
-    for done, landmark in region.landmarks {
-      invariant are_off_edges(region.landmarks[..done], locator.edges)
-
-      if locator.region_at(landmark) != position { fail :stray_landmark(position, landmark) }
-    }
-  }
-
-  regions.flat_map(region => region.landmarks)
-}
-
-fn roughness_of<Kind: Copy>(
-  edge: Edge,
-  regions: [Region<Kind>],
-  roughness: fn(Kind, Kind?) -> F64,
-) -> Roughness fails Problem {
-  (region, neighbor) = (edge.region(), edge.neighbor())
-  kind = regions[region].kind
-  answer = Roughness.of(roughness(kind, neighbor.map(other => regions[other].kind)))
-    else fail :bad_roughness(region, neighbor)
-
-  // Picking either answer would make the map depend on the order of its regions.
-  if neighbor is some(other) and roughness(regions[other].kind, kind) != answer {
-    fail :one_sided_roughness(region, other)
-  }
-
-  answer
-}
-
-spec fn Region.has_nan(self) -> Bool {
-  @polygon().has_nan() or any landmark in @landmarks { has_nan(landmark) }
-}
-
-spec fn are_off_edges(points: [Point], edges: [Edge]) -> Bool {
-  every point in points {
-    if estimates_are_right() and not has_nan(point) { is_off_edges(point, edges) }
-  }
 }
 
 spec fn keeps_corners<Kind>(polygons: [Polygon], regions: [Region<Kind>], tolerance: F64) -> Bool {

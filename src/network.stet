@@ -2,8 +2,8 @@
 
 part proofs/rings
 
+import ./blame { Symptom }
 import ./plane { Point, Segment, has_nan, normalized, precedes }
-import ./problem { Problem }
 import ./rings { Polygon, edges_of, is_flat, points_of, rings_of }
 import ./welding { weld }
 
@@ -31,7 +31,7 @@ type Builder { edges: List<Edge> = [], positions: Map<SpanKey, Size> = Map() }
   }
   claim every key, i in @positions { i < @edges.size and key_of(@edges[i].span) == key }
 
-pub fn Network.new(polygons: [Polygon], tolerance: F64) -> Network fails Problem {
+pub fn Network.new(polygons: [Polygon], tolerance: F64) -> Network fails Symptom {
   spec all = points_of(rings_of(polygons))
 
   claim if succeeds {
@@ -44,7 +44,7 @@ pub fn Network.new(polygons: [Polygon], tolerance: F64) -> Network fails Problem
     are_distinct(result.edges)
   }
 
-  shapes = weld(polygons, tolerance) catch flattened { fail Problem.flat_ring(flattened.region) }
+  shapes = weld(polygons, tolerance)
 
   prove every point in all { has_nan(point) or is_normal(normalized(point)) } by {
     normalized_is_normal(point)
@@ -135,7 +135,7 @@ fn Builder.add_ring(edit self, ring: [Point], region: Size, is_hole: Bool) -> Li
     are_normal(@edges)
   }
 
-  if is_flat(ring) { fail Problem.flat_ring(region) }
+  if is_flat(ring) { fail Symptom.no_area(region) }
   sides = edges_of(ring)
   is_region_on_left = is_counterclockwise(sides) != is_hole
   var steps = List<Step>()
@@ -146,7 +146,7 @@ fn Builder.add_ring(edit self, ring: [Point], region: Size, is_hole: Bool) -> Li
     step = @step_along(side)
     edit edge = @edges[step.edge]
     edit owner = if step.is_forward == is_region_on_left { edge.left } else { edge.right }
-    if owner is some(other) { fail problem.overlap(region, other, side.from) }
+    if owner is some(other) { fail Symptom.clash(region, other, side.from) }
     owner = region
     steps.push(step)
   }

@@ -33,10 +33,8 @@ test "a ring may pass through its lowest corner twice" {
 
 test "a ring with no area is refused" {
   flat = ring([(1, 1), (2, 2), (3, 3)])[..each(0..=3)]
-  expect Network([Polygon { outline: flat }], 0.0) fails :flat_ring(0)
-  expect Network([Polygon { outline: rectangle(0, 0, 9, 9), holes: [flat] }], 0.0) fails :flat_ring(
-    0
-  )
+  expect Network([Polygon { outline: flat }], 0.0) fails :no_area(0)
+  expect Network([Polygon { outline: rectangle(0, 0, 9, 9), holes: [flat] }], 0.0) fails :no_area(0)
 }
 
 test "two regions can't be on the same side of an edge" {
@@ -44,5 +42,5 @@ test "two regions can't be on the same side of an edge" {
     Polygon { outline: rectangle(0, 0, 2, 2) },
     Polygon { outline: rectangle(0, 0, 2, 1) },
   ]
-  expect Network(polygons, 0.0) fails :overlap(0, 1, _)
+  expect Network(polygons, 0.0) fails :clash(1, 0, _)
 }

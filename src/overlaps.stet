@@ -2,15 +2,21 @@
 // the edges around a corner disagree about who has the ground between them, or a group of edges
 // lies wholly inside a region that has no hole for it.
 
+import ./blame { Symptom }
 import ./bounds { Bounds }
 import ./locator { Locator }
 import ./network { Edge, Network, are_distinct }
 import ./plane { Point, Segment, direction, estimates_are_right, precedes }
-import ./problem { Problem, overlap }
 import ./rings { Polygon }
 import ./spot { Spot, bounds_meet, stays_in_bounds }
 
-pub fn checked_network(polygons: [Polygon], tolerance: F64) -> (Network, Locator) fails Problem {
+// `meeting_place` steps away from a crossing by its largest coordinate, halved this many times. A
+// float has 53 bits, so a shorter step would be rounded away. The longest step still leaves
+// the place right to about seven digits, so that it reads as the crossing.
+const most_halvings = 54
+const fewest_halvings = 24
+
+pub fn checked_network(polygons: [Polygon], tolerance: F64) -> (Network, Locator) fails Symptom {
   network = Network(polygons, tolerance)
   locator = Locator(network.edges)
   refuse_overlaps(locator)
@@ -18,7 +24,7 @@ pub fn checked_network(polygons: [Polygon], tolerance: F64) -> (Network, Locator
   (network, locator)
 }
 
-fn refuse_overlaps(locator: Locator) fails Problem {
+fn refuse_overlaps(locator: Locator) fails Symptom {
   claim if succeeds and estimates_are_right() and are_distinct(locator.edges) {
     only_meet_at_ends(locator.edges)
   }
@@ -35,7 +41,7 @@ fn refuse_overlaps(locator: Locator) fails Problem {
 
 // A hole that twists out through a corner of its outline looks like more of the region, so
 // `refuse_overlaps` only sees the twist when it's given that ring by itself.
-fn refuse_twisted_rings(network: Network) fails Problem {
+fn refuse_twisted_rings(network: Network) fails Symptom {
   for region, boundary in network.boundaries {
     if boundary.holes.is_empty() { continue }
     for ring in [boundary.outline] + boundary.holes {
@@ -75,7 +81,7 @@ fn refuse_collisions(locator: Locator) {
 
       other = locator.edges[j]
       if j <= i or not edge.span.collides_with(other.span) { continue }
-      fail overlap(edge.region(), other.region(), meeting_place(rim_of(edge), rim_of(other)))
+      fail Symptom.clash(edge.region(), other.region(), meeting_place(rim_of(edge), rim_of(other)))
     }
   }
 }
@@ -95,8 +101,8 @@ fn meeting_place(a: Segment, b: Segment) -> Point {
   crossing = a.crossing_of(b)
   if is_left_of_both(crossing, a, b) { return crossing }
   inward = heading_left_of(a, b) + heading_left_of(b, a)
-  for shift in reverse 24..=54 {
-    place = crossing + inward * crossing.max_abs_component().ldexp(-shift)
+  for halvings in reverse fewest_halvings..=most_halvings {
+    place = crossing + inward * crossing.max_abs_component().ldexp(-halvings)
     if is_left_of_both(place, a, b) { return place }
   }
 
@@ -127,7 +133,11 @@ fn refuse_disputed_wedges(wheel: [Edge]) {
   for i, spoke in wheel {
     next = wheel[(i + 1) % wheel.size]
     if spoke.left == next.right { continue }
-    fail overlap(spoke.left else spoke.region(), next.right else next.region(), spoke.span.from)
+    fail Symptom.clash(
+      spoke.left else spoke.region(),
+      next.right else next.region(),
+      spoke.span.from,
+    )
   }
 }
 
@@ -139,7 +149,7 @@ fn refuse_wrong_surroundings(last_spoke: Edge, locator: Locator) {
   found = locator.region_west_of(corner)
   if found == last_spoke.left { return }
   region = last_spoke.left else last_spoke.region()
-  fail overlap(region, found else region, corner)
+  fail Symptom.clash(region, found else region, corner)
 }
 
 pub spec fn only_meet_at_ends(edges: [Edge]) -> Bool {

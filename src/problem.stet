@@ -24,7 +24,8 @@ pub type Problem =
   // The number of decimal places isn't from 0 to 9.
   | bad_places
   // Joining corners would flatten or tangle a region, or take its border across a neighbor or past
-  // a landmark. The fault isn't in the map as it was given.
+  // a landmark. The fault isn't in the map as it was given. `near` is where the harm is, or none if
+  // it's that one of the region's rings would be flattened.
   | distorted(region: Size, near: Point?, tolerance: F64)
 
 Problem is Shown {
@@ -74,8 +75,7 @@ ViewProblem is Shown {
   }
 }
 
-pub fn overlap(a: Size, b: Size, near: Point) -> Problem {
-  if a == b { :tangled(a, near) } else { :overlap(min(a, b), max(a, b), near) }
-}
+// A flattened ring is wrong as a whole, so it's the one distortion that has no place.
+pub fn flattened(region: Size, tolerance: F64) -> Problem { :distorted(region, none, tolerance) }
 
 fn place(point: Point) -> Text { "({point.x}, {point.y})" }

@@ -1,10 +1,11 @@
 // Makes rings that run along each other agree, corner for corner. Computed maps seldom do: two
 // cells' corners differ in their last bits, or one's corner is partway along another's edge.
 
+import ./blame { Symptom }
 import ./plane { Point }
 import ./rings { Polygon, points_of, rings_of }
 import ./subsequence { passes_through }
-import ./welding/flattening { Flattened, refuse_flattened_rings }
+import ./welding/flattening { refuse_flattened_rings }
 import ./welding/gaining { Gains }
 import ./welding/joining { Corners, are_joined, is_given }
 import ./welding/tips { with_tips_open }
@@ -12,7 +13,7 @@ import ./welding/tips { with_tips_open }
 // Returns the polygons in the same order. Corners that are within the tolerance of each other are
 // joined, and then an edge that passes that near to a corner gains it, unless that would close a
 // tip. No ring has the same corner twice in a row, or ends with its first one.
-pub fn weld(given: [Polygon], tolerance: F64) -> List<Polygon> fails Flattened {
+pub fn weld(given: [Polygon], tolerance: F64) -> List<Polygon> fails Symptom {
   spec all = points_of(rings_of(given))
 
   claim if succeeds {
