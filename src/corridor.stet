@@ -8,10 +8,9 @@
 // piece of the edge drops the fence once the two rectangles no longer overlap. So the wandering
 // narrows beside a small obstacle, and not along the whole edge.
 //
-// With places, each fence between borders has to hold in the decimals that are printed, as well as
-// in the floats. So the same reasoning keeps a saved map's borders apart.
+// src/bending.stet chooses each bend, and src/divider.stet draws each fence.
 
-part proofs/corridors, proofs/pieces, proofs/windows
+part bending, proofs/corridors, proofs/pieces, proofs/windows
 
 import splitmix
 import ./bounds { Bounds }
@@ -26,25 +25,8 @@ import ./spot {
 import ./subsequence { joined, passes_through }
 import ./view { View }
 
-// These are fractions of a piece's length. At a roughness of 1, a bend may be `max_offset` to one
-// side, and it and all the later ones stay within `max_reach`.
-const max_offset = 0.4
+// At a roughness of 1, a piece's bend and all the later ones stay within this part of its length.
 const max_reach = 0.5
-const max_slide = 0.12  // A bend may be this far along the piece from its middle.
-
-// A bend goes at most this part of the way to a fence, which leaves room for later ones.
-const share_of_room = 0.75
-
-// A bend that doesn't fit is tried again on the other side, a little closer in.
-const retreat = -0.7
-const max_tries = 24
-
-// Rounding moves a point by under 0.71 last places, so a bend that's this many from its piece stays
-// on the same side of it.
-const least_offset = 0.75
-
-// On a piece that's fewer last places long than this, such a bend would be a spike.
-const least_length = 4.0
 
 pub type Roughness = F64 where 0.0 <= it <= 1.0
 
@@ -62,10 +44,6 @@ pub type Corridor {
   course: Course = :unbent,
 }
 
-// What became of the edge on the way to a piece. It's `flat` while each bend has been rounded back
-// onto the straight line.
-type Course = unbent | flat | wandering
-
 // Returns the rectangle that an edge stays within, at every depth.
 pub fn reach(span: Segment, roughness: Roughness) -> Bounds {
   claim span.has_nan() or (result.has(span.from) and result.has(span.to))
@@ -80,7 +58,7 @@ pub fn Corridor.new(
   roughness: Roughness,
   seed: Int,
   take fences: List<Fence>,
-  places: Places? = none,
+  places: Places?,
 ) -> Corridor {
   claim identical(result.span, span) and identical(result.bounds, reach(span, roughness))
   claim identical(result.fences, fences) and identical(result.roughness, roughness)
@@ -134,16 +112,14 @@ fn Corridor.halves(self) -> (Corridor, Corridor)? {
   }
 
   var state = @key
-  bend = try @choose_bend(edit state)
+  Bend { point: bend, course } = try @choose_bend(edit state)
   first = Segment { from: @span.from, to: bend }
   second = Segment { from: bend, to: @span.to }
-  line = try divider.between(first, second)
-  if @places is not none and not divider.holds_in_print(line, first, second) { return none }
+  line = try divider.between_borders(first, second, @places)
   first_bounds = reach(first, @roughness).intersection(@bounds)
   second_bounds = reach(second, @roughness).intersection(@bounds)
   first_fence = Fence { line, obstacle: second_bounds }
   second_fence = Fence { line: line.reversed(), obstacle: first_bounds }
-  course: Course = if @stays_flat_at(bend) { :flat } else { :wandering }
   (
     @half(first, first_bounds, first_fence, splitmix.next(edit state), course),
     @half(second, second_bounds, second_fence, splitmix.next(edit state), course),
@@ -171,65 +147,4 @@ fn Corridor.half(
   var fences = @fences.filter(fence => fence.obstacle.overlaps(bounds))
   fences.push(new_fence)
   Corridor { span, roughness: @roughness, bounds, fences, places: @places, key, course }
-}
-
-// Returns none if the corridor is too narrow to hold a float near its middle, or one with few
-// enough places. A bend is rounded before it's checked, since rounding can take it across a fence.
-fn Corridor.choose_bend(self, edit state: u64) -> Point? {
-  claim if result is some(bend) {
-    @permits(bend) and @is_clear(bend) and is_rounded(bend, @places)
-  }
-
-  bend = @random_bend(edit state) else return @least_bend()
-
-  // An edge's first bend may be rounded flat, but if the next were too, it might never wander.
-  if @course is :flat and @stays_flat_at(bend) { @least_bend() else bend } else { bend }
-}
-
-fn Corridor.stays_flat_at(self, bend: Point) -> Bool {
-  @places is not none and @course is not :wandering and printed.is_in_line(@span, bend)
-}
-
-fn Corridor.random_bend(self, edit state: u64) -> Point? {
-  along = @span.to - @span.from
-  middle = @span.from + along * (0.5 + max_slide * signed_fraction(edit state))
-  var offset = turned_right(along) * (@roughness * max_offset * signed_fraction(edit state))
-  for _ in 0..max_tries {
-    if @bend_at(middle, offset) is some(bend) { return bend }
-    offset = offset * retreat
-  }
-
-  last_resort = rounded(middle, @places)
-  if @can_bend_at(last_resort) { last_resort } else { none }
-}
-
-// Every random try can be too wide for the room, or so slight that it's rounded to the side that
-// has none. This steps just far enough to each side in turn.
-fn Corridor.least_bend(self) -> Point? {
-  unit = last_place(try @places)
-  if @span.length() < least_length * unit { return none }
-  step = least_offset * unit
-  middle = (@span.from + @span.to) * 0.5
-  aside = turned_right(direction(@span.from, @span.to)) * if @key % 2 == 0 { step } else { -step }
-  @bend_at(middle, aside) else @bend_at(middle, -aside)
-}
-
-fn Corridor.bend_at(self, middle: Point, offset: Point) -> Point? {
-  bend = rounded(middle + offset, @places)
-  if @has(middle + offset / share_of_room) and @can_bend_at(bend) { bend } else { none }
-}
-
-fn Corridor.can_bend_at(self, bend: Point) -> Bool {
-  @has(bend) and (@places is none or @fences.all(fence => printed.keeps_side(fence.line, bend)))
-}
-
-fn Corridor.has(self, point: Point) -> Bool {
-  claim if result { @permits(point) and @is_clear(point) }
-
-  @bounds.has(point) and @fences.all(fence => fence.line.side_of(point) is :left)
-}
-
-// Returns a random number from -1 to 1.
-fn signed_fraction(edit state: u64) -> F64 {
-  F64(splitmix.next(edit state) >> 11) / F64(1 << 52) - 1.0
 }

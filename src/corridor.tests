@@ -4,14 +4,14 @@ import ./survey { RoughEdge, Survey }
 const span = Segment { from: Point { x: 0.0, y: 0.0 }, to: Point { x: 100.0, y: 0.0 } }
 
 fn fence_for(landmark: Point) -> Fence {
-  line = divider.between(span, Segment { from: landmark, to: landmark }) else panic("no divider")
+  line = divider.before_landmark(span, landmark) else panic("no divider")
   Fence { line, obstacle: Bounds.of_point(landmark) }
 }
 
 fn widest(points: [Point]) -> F64 { points.map(point => point.y.abs()).max() else 0.0 }
 
 test "each depth adds one point between each two of the last" (seed: Int) {
-  corridor = Corridor(span, 1.0, seed, [])
+  corridor = Corridor(span, 1.0, seed, [], places: none)
   expect corridor.bends(View { depth: 0 }).is_empty()
   for depth in 0..5 {
     (coarse, fine) = (corridor.bends(View { depth }), corridor.bends(View { depth: depth + 1 }))
@@ -21,7 +21,8 @@ test "each depth adds one point between each two of the last" (seed: Int) {
 }
 
 test "an edge stays within its reach, and never touches itself" (seed: Int) {
-  path = [span.from] + Corridor(span, 1.0, seed, []).bends(View { depth: 6 }) + [span.to]
+  path =
+    [span.from] + Corridor(span, 1.0, seed, [], places: none).bends(View { depth: 6 }) + [span.to]
   expect path.all(point => reach(span, 1.0).has(point))
   pieces = List.filled_by(path.size - 1, i => Segment { from: path[i], to: path[i + 1] })
   for i, piece in pieces {
@@ -30,14 +31,15 @@ test "an edge stays within its reach, and never touches itself" (seed: Int) {
 }
 
 test "a rougher edge wanders further" (seed: Int) {
-  rough = Corridor(span, 0.8, seed, []).bends(View { depth: 5 })
-  expect widest(rough) > 2.0 * widest(Corridor(span, 0.1, seed, []).bends(View { depth: 5 }))
+  rough = Corridor(span, 0.8, seed, [], places: none).bends(View { depth: 5 })
+  expect widest(rough)
+    > 2.0 * widest(Corridor(span, 0.1, seed, [], places: none).bends(View { depth: 5 }))
 }
 
 test "an edge narrows to pass between two landmarks, and wanders freely away from them" {
   fences = [fence_for(Point { x: 30.0, y: 0.01 }), fence_for(Point { x: 30.0, y: -0.01 })]
   for seed in 0..20 {
-    points = Corridor(span, 1.0, seed, fences).bends(View { depth: 8 })
+    points = Corridor(span, 1.0, seed, fences, places: none).bends(View { depth: 8 })
     expect points.size == 255
     after = points.find_where(point => point.x > 30.0) else panic("the edge ends at 100")
     expect widest(points[after - 1..after + 1]) < 0.01
@@ -48,7 +50,7 @@ test "an edge narrows to pass between two landmarks, and wanders freely away fro
 test "bending stops when the floats run out, whatever the depth" {
   far = 1e15  // Floats are an eighth apart here.
   short = Segment { from: Point { x: far, y: far }, to: Point { x: far + 8.0, y: far + 3.0 } }
-  corridor = Corridor(short, 1.0, 1, [])
+  corridor = Corridor(short, 1.0, 1, [], places: none)
   expect corridor.bends(View { depth: 1_000_000 }) == corridor.bends(View { depth: 30 })
     and corridor.bends(View { depth: 30 }).size > 10
 }
@@ -68,7 +70,7 @@ test "no spot is in two edges' corridors, or in both halves of one" {
     if not spans.any(other => other.collides_with(new)) { spans.push(new) }
   }
 
-  map = Survey(spans.map(edge => RoughEdge { span: edge, roughness: 1.0 }), [], seed)
+  map = Survey(spans.map(edge => RoughEdge { span: edge, roughness: 1.0 }), [], seed, places: none)
   corridors = List.filled_by(spans.size, i => map.corridor(i) else panic("there's room for fences"))
   halves = corridors.flat_map(corridor => {
     (first, second) = corridor.halves() else panic("there's room to bend")

@@ -3,11 +3,24 @@
 
 import ./plane { Point, Segment, direction, distance, estimates_are_right, turned_right }
 import ./printed
+import ./rounding { Places }
+
+// Returns the line between two borders. With places, it also has to divide them when it and they
+// are read as printed, which is what keeps a saved map's borders apart.
+pub inline fn between_borders(a: Segment, b: Segment, places: Places?) -> Segment? {
+  line = try between(a, b)
+  if places is none or holds_in_print(line, a, b) { line } else { none }
+}
+
+// Returns the line between a border and a landmark. It only has to hold in the floats.
+pub fn before_landmark(border: Segment, landmark: Point) -> Segment? {
+  between(border, Segment { from: landmark, to: landmark })
+}
 
 // Returns a line that has `a` on its left and `b` on its right, and touches them only at an end
 // that they share. `b` may be a single point. Returns none if the two are so close that floats
 // can't draw such a line.
-pub fn between(a: Segment, b: Segment) -> Segment? {
+fn between(a: Segment, b: Segment) -> Segment? {
   claim if result is some(line) { divides(line, a, b) }
   claim if result is some(line) and estimates_are_right() {
     line.has_on_left(a) and line.reversed().has_on_left(b)
@@ -18,12 +31,11 @@ pub fn between(a: Segment, b: Segment) -> Segment? {
   if divides(line, a, b) { line } else { none }
 }
 
-pub fn divides(line: Segment, a: Segment, b: Segment) -> Bool {
+fn divides(line: Segment, a: Segment, b: Segment) -> Bool {
   is_left_of(line, a, b) and is_left_of(line.reversed(), b, a)
 }
 
-// Says whether a line that divides two segments still does when it and they are read as printed.
-pub fn holds_in_print(line: Segment, a: Segment, b: Segment) -> Bool {
+fn holds_in_print(line: Segment, a: Segment, b: Segment) -> Bool {
   [a.from, a.to, b.from, b.to].all(end => printed.keeps_side(line, end))
 }
 

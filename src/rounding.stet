@@ -9,12 +9,10 @@ const powers_of_ten = [1.0, 1e1, 1e2, 1e3, 1e4, 1e5, 1e6, 1e7, 1e8, 1e9]
 
 pub fn last_place(places: Places) -> F64 { 1.0 / powers_of_ten[places] }
 
-// With no places, the point is left as it is.
-pub fn rounded(point: Point, places: Places?) -> Point {
+pub fn rounded(point: Point, places: Places) -> Point {
   claim has_nan(result) or is_rounded(result, places)
 
-  count = places else return point
-  Point { x: nearest_decimal(point.x, count), y: nearest_decimal(point.y, count) }
+  Point { x: nearest_decimal(point.x, places), y: nearest_decimal(point.y, places) }
 }
 
 // Returns the float nearest to the nearest decimal. A tie goes away from zero, and a zero has no

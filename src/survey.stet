@@ -42,7 +42,7 @@ pub fn Survey.new(
   take edges: List<RoughEdge>,
   take landmarks: List<Point>,
   seed: Int,
-  places: Places? = none,
+  places: Places?,
 ) -> Survey {
   claim identical(result.edges, edges) and identical(result.landmarks, landmarks)
   claim result.places == places
@@ -58,7 +58,8 @@ pub fn Survey.edges_reaching(self, area: Bounds) -> List<Size> { @reaches.overla
 // Says whether the fence between two edges keeps the first away from a point, in any view. The
 // point has to be within the rival's reach, since the fence doesn't hold beyond that.
 pub fn Survey.is_fenced_off(self, edge: Size, rival: Size, point: Point) -> Bool {
-  line_between(@edges[edge].span, @edges[rival].span) is some(line)
+  // Places needn't be checked. They can only refuse the line, and then both edges stay straight.
+  line_between(@edges[edge].span, @edges[rival].span, places: none) is some(line)
     and line.side_of(point) is :right
 }
 
@@ -172,28 +173,24 @@ fn Survey.fences_around(self, edge: RoughEdge) -> List<Fence>? {
   for done, i in near_edges {
     invariant are_around(edge, fences)
     invariant every j, other in @edges {
-      if near_edges[..done].has(j) { fences_off_edge(edge, other, fences) }
+      if near_edges[..done].has(j) { @fences_off_edge(edge, other, fences) }
     }
 
     other = @edges[i]
     if other.span == edge.span { continue }
-    line = try line_between(edge.span, other.span)
-    if @places is not none and not divider.holds_in_print(line, edge.span, other.span) {
-      return none
-    }
-
+    line = try line_between(edge.span, other.span, @places)
     fences.push(Fence { line, obstacle: other.reach() })
   }
 
   near_landmarks = @landmark_tree.overlapping(area)
   for done, i in near_landmarks {
-    invariant every other in @edges { fences_off_edge(edge, other, fences) }
+    invariant every other in @edges { @fences_off_edge(edge, other, fences) }
     invariant every j, landmark in @landmarks {
       if near_landmarks[..done].has(j) { fences_off_landmark(edge, landmark, fences) }
     }
 
     landmark = @landmarks[i]
-    line = try divider.between(edge.span, Segment { from: landmark, to: landmark })
+    line = try divider.before_landmark(edge.span, landmark)
     fences.push(Fence { line, obstacle: Bounds.of_point(landmark) })
   }
 
@@ -201,14 +198,18 @@ fn Survey.fences_around(self, edge: RoughEdge) -> List<Fence>? {
 }
 
 // Two edges have to get the very same line, whichever of them asks, so they're put in order first.
-fn line_between(own: Segment, other: Segment) -> Segment? {
+fn line_between(own: Segment, other: Segment, places: Places?) -> Segment? {
   is_first = if own.from == other.from {
     precedes(own.to, other.to)
   } else {
     precedes(own.from, other.from)
   }
 
-  if is_first { divider.between(own, other) } else { (try divider.between(other, own)).reversed() }
+  if is_first {
+    divider.between_borders(own, other, places)
+  } else {
+    (try divider.between_borders(other, own, places)).reversed()
+  }
 }
 
 spec fn Survey.is_corridor_for(self, edge: RoughEdge, found: Corridor) -> Bool {
@@ -222,13 +223,13 @@ spec fn Survey.is_corridor_for(self, edge: RoughEdge, found: Corridor) -> Bool {
 
 // Says whether there's a fence for every other edge, and every landmark, within an edge's reach.
 spec fn Survey.fences_off_all(self, edge: RoughEdge, fences: [Fence]) -> Bool {
-  (every other in @edges { fences_off_edge(edge, other, fences) })
+  (every other in @edges { @fences_off_edge(edge, other, fences) })
     and every landmark in @landmarks { fences_off_landmark(edge, landmark, fences) }
 }
 
-spec fn fences_off_edge(edge: RoughEdge, other: RoughEdge, fences: [Fence]) -> Bool {
+spec fn Survey.fences_off_edge(self, edge: RoughEdge, other: RoughEdge, fences: [Fence]) -> Bool {
   if other.span == edge.span or not other.reach().overlaps(edge.reach()) { return true }
-  line = line_between(edge.span, other.span) else return false
+  line = line_between(edge.span, other.span, @places) else return false
   any fence in fences { identical(fence, Fence { line, obstacle: other.reach() }) }
 }
 

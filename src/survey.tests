@@ -6,12 +6,14 @@ fn rough(x1: F64, y1: F64, x2: F64, y2: F64) -> RoughEdge {
 test "two edges get the same fence, each from its own side" {
   a = rough(0.1, 0.2, 7.3, 0.9).span
   b = each(rough(0.1, 0.2, 3.3, 5.1), rough(1.7, 2.2, 9.1, 1.3), rough(7.3, 0.9, 8.0, 0.0)).span
-  line = line_between(a, b) else panic("no fence")
-  expect line_between(b, a) == line.reversed()
+  places: Places? = each(none, 1)
+  line = line_between(a, b, places) else panic("no fence")
+  expect line_between(b, a, places) == line.reversed()
 }
 
 test "two banks bend within their own halves of a channel" (seed: Int) {
-  survey = Survey([rough(0.0, 1.0, 100.0, 1.0), rough(0.0, -1.0, 100.0, -1.0)], [], seed)
+  survey =
+    Survey([rough(0.0, 1.0, 100.0, 1.0), rough(0.0, -1.0, 100.0, -1.0)], [], seed, places: none)
   north = survey.bends(0, View { depth: 1 })
   south = survey.bends(1, View { depth: 1 })
   expect north[0].y > 0.0 and south[0].y < 0.0
@@ -19,19 +21,22 @@ test "two banks bend within their own halves of a channel" (seed: Int) {
 
 test "a landmark narrows an edge only if it's within reach" {
   edges = [rough(0.0, 0.0, 100.0, 0.0)]
-  free = Survey(edges, [], 1).bends(0, View { depth: 4 })
-  expect Survey(edges, [Point { x: 50.0, y: 51.0 }], 1).bends(0, View { depth: 4 }) == free
+  free = Survey(edges, [], 1, places: none).bends(0, View { depth: 4 })
+  expect Survey(edges, [Point { x: 50.0, y: 51.0 }], 1, places: none).bends(0, View { depth: 4 })
+    == free
   gate = [Point { x: 50.0, y: 0.1 }, Point { x: 50.0, y: -0.1 }]
-  expect Survey(edges, gate, 1).bends(0, View { depth: 1 })[0].y.abs() < 0.1 < free[7].y.abs()
+  expect Survey(edges, gate, 1, places: none).bends(0, View { depth: 1 })[0].y.abs()
+    < 0.1
+    < free[7].y.abs()
 }
 
 test "edges with no room for a fence both stay straight" {
   next = 1.0 + F64.epsilon()
-  survey = Survey([rough(1.0, 1.0, 2.0, 1.0), rough(1.0, next, 2.0, next)], [], 1)
+  survey = Survey([rough(1.0, 1.0, 2.0, 1.0), rough(1.0, next, 2.0, next)], [], 1, places: none)
   expect survey.bends(each(0, 1), View { depth: 3 }).is_empty()
 }
 
 test "an edge whose roughness is 0 is straight" (seed: Int) {
   edge = RoughEdge { ..rough(0.0, 0.0, 100.0, 0.0), roughness: 0.0 }
-  expect Survey([edge], [], seed).bends(0, View { depth: 5 }).is_empty()
+  expect Survey([edge], [], seed, places: none).bends(0, View { depth: 5 }).is_empty()
 }

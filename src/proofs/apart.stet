@@ -3,11 +3,14 @@
 part of survey
 
 // Either edge gets the same line, turned so that it's on the left.
-proof fn line_is_shared(a: Segment, b: Segment) {
+proof fn line_is_shared(a: Segment, b: Segment, places: Places?) {
   require a != b, not a.has_nan(), not b.has_nan()
 
-  claim if line_between(a, b) is some(line) { identical(line_between(b, a), some(line.reversed())) }
-  claim if line_between(a, b) is some(line) and estimates_are_right() {
+  claim if line_between(a, b, places) is some(line) {
+    identical(line_between(b, a, places), some(line.reversed()))
+  }
+
+  claim if line_between(a, b, places) is some(line) and estimates_are_right() {
     line.reversed().has_on_left(b)
   }
 }
@@ -30,7 +33,7 @@ proof fn corridors_are_private(
 
   if own.includes(spot) and other.includes(spot) {
     bounds_meet(spot, own.bounds, other.bounds)
-    line_is_shared(own.span, other.span)
+    line_is_shared(own.span, other.span, survey.places)
     fence_parts(own, other, spot)
   }
 }
@@ -47,8 +50,8 @@ proof fn corridor_avoids_span(survey: Survey, i: Size, j: Size, own: Corridor, s
   other = survey.edges[j]
   stays_in_bounds(spot, other.span, other.reach())
   bounds_meet(spot, other.reach(), own.bounds)
-  line_is_shared(own.span, other.span)
-  if line_between(own.span, other.span) is some(line) {
+  line_is_shared(own.span, other.span, survey.places)
+  if line_between(own.span, other.span, survey.places) is some(line) {
     stays_on_left(spot, other.span, line.reversed())
     sides_swap(spot, other.span.to, line)
   }
