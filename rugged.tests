@@ -1,8 +1,8 @@
+import ./tests/answers { message_of }
+import ./tests/maps { wild }
 import ./tests/shapes { point, rectangle, ring }
 
 type Terrain = land | sea
-
-fn wild(_kind: Terrain, _other: Terrain?) -> F64 { 1.0 }
 
 fn only_coasts(kind: Terrain, other: Terrain?) -> F64 {
   if other is some(across) and across != kind { 0.8 } else { 0.0 }
@@ -111,10 +111,6 @@ test "the default tolerance is 1e-12 of the largest coordinate" {
 }
 
 test "a refusal says which regions are at fault, and where" {
-  _ = roughen([land(rectangle(0, 0, 9, 9)), land(ring([(2, 3), (5, 3), (5, 6)]))], wild) catch e {
-    expect "{e}" == "regions 0 and 1 overlap near (2, 3)"
-    return
-  }
-
-  panic("the map was accepted")
+  regions = [land(rectangle(0, 0, 9, 9)), land(ring([(2, 3), (5, 3), (5, 6)]))]
+  expect message_of(() => roughen(regions, wild)) == "regions 0 and 1 overlap near (2, 3)"
 }

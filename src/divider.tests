@@ -1,11 +1,9 @@
+import ../tests/shapes { segment }
+
 type Coordinate = Int where 0 <= it <= 5
 data Spot { x: Coordinate, y: Coordinate }
 
 fn Spot.point(self) -> Point { Point { x: F64(@x), y: F64(@y) } }
-
-fn segment(x1: F64, y1: F64, x2: F64, y2: F64) -> Segment {
-  Segment { from: Point { x: x1, y: y1 }, to: Point { x: x2, y: y2 } }
-}
 
 test "there's a divider exactly when the segments don't collide" (
   p: Spot,

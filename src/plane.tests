@@ -1,8 +1,5 @@
 import random
-
-fn segment(x1: F64, y1: F64, x2: F64, y2: F64) -> Segment {
-  Segment { from: Point { x: x1, y: y1 }, to: Point { x: x2, y: y2 } }
-}
+import ../tests/shapes { segment }
 
 test "sides agree with integer arithmetic at every scale" (a: (i8, i8), b: (i8, i8), c: (i8, i8)) {
   area = (Int(b.0) - a.0) * (Int(c.1) - a.1) - (Int(b.1) - a.1) * (Int(c.0) - a.0)

@@ -1,11 +1,12 @@
 import random
+import ../tests/maps { first_bend }
 
 fn printed(number: F64, places: Places) -> Text { "{nearest_decimal(number, places)}" }
 
 test printed {
-  4.86794737570786, 2    => "4.87"
-  4.86794737570786, 0    => "5"
-  4.86794737570786, 9    => "4.867947376"
+  first_bend.x, 2        => "4.87"
+  first_bend.x, 0        => "5"
+  first_bend.x, 9        => "4.867947376"
   9.996, 2               => "10"
   2.5, 0                 => "3"
   -2.5, 0                => "-3"

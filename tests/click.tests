@@ -2,10 +2,11 @@
 
 import random
 import rugged { Point, Polygon, Region, RoughMap, roughen }
+import ./answers { polygons_at }
+import ./awkward { awkward_regions }
 import ./judge
-import ./rules
+import ./maps { first_bend, harbor, mixed, moved, triangle, wild }
 import ./shapes { point, rectangle, ring }
-import ./zoom { awkward_regions, harbor, polygons_at, triangle }
 
 test "a bend can take a point out of the triangle" {
   (map, click) = (triangle(), Point { x: 4.9, y: 0.5 })
@@ -25,9 +26,8 @@ expect harbor().region_at_detail(point(11, 5), 0.01) == 0
 expect harbor().region_at_detail(point(12, 5), 0.01) == 1
 
 test "a bend is on its border, however fine the detail or great the depth" {
-  bend = Point { x: 4.86794737570786, y: 1.0409166898554363 }
-  expect triangle().region_at_detail(bend, each(1e-9, F64.from_bits(1))) == 0
-  expect triangle().region_at_depth(bend, Size.largest()) == 0
+  expect triangle().region_at_detail(first_bend, each(1e-9, F64.from_bits(1))) == 0
+  expect triangle().region_at_depth(first_bend, Size.largest()) == 0
 }
 
 test "a point has to be finite, but may be as far off as floats allow" {
@@ -38,7 +38,7 @@ test "a point has to be finite, but may be as far off as floats allow" {
   expect harbor().region_at_detail(Point { x: F64.max_value(), y: 5.0 }, 0.5) is none
 }
 
-expect roughen(List<Region<Int>>(), rules.wild).region_at_depth(point(0, 0), 3) is none
+expect roughen(List<Region<Int>>(), wild).region_at_depth(point(0, 0), 3) is none
 
 // These are corners and bends, their nearest floats, points on pieces or level with their ends, and
 // points that the borders may have swept past.
@@ -75,7 +75,7 @@ fn expect_clicks(map: RoughMap, depth: Size, detail: F64, seed: Int) {
 test "a click names the first region whose polygon holds it" {
   seed = each(0..12)
   (depth, detail) = each((0, 2.0), (1, 0.7), (4, 0.2))
-  map = roughen(awkward_regions(seed), rules.roughness, seed, places: each(none, 0, 1))
+  map = roughen(awkward_regions(seed), mixed, seed, places: each(none, 0, 1))
   expect_clicks(map, depth, detail, seed)
 }
 
@@ -86,7 +86,7 @@ test "a click names the right one of many long stripes, or the gap between them"
     Region { kind: Int(i), outline: ring([(foot, 0), (head, 0), (head + 50, 70), (foot + 50, 70)]) }
   })
 
-  expect_clicks(roughen(regions, rules.wild, seed, places: each(none, 0)), 4, 5.0, seed)
+  expect_clicks(roughen(regions, wild, seed, places: each(none, 0)), 4, 5.0, seed)
 }
 
 // Floats are an eighth apart here, so many clicks are exactly on a piece or on a fence.
@@ -94,7 +94,7 @@ test "every float of a small map is named rightly" {
   far = Point { x: 1e15, y: 1e15 }
   corners = [ring([(0, 0), (4, 1), (2, 3)]), ring([(4, 1), (5, 4), (2, 3)]), rectangle(0, 3, 2, 4)]
   near = List.filled_by(3, i => Region { kind: Int(i), outline: corners[i] })
-  map = roughen(rules.moved(near, p => p + far), rules.wild, each(0..4), tolerance: 0.0)
+  map = roughen(moved(near, p => p + far), wild, each(0..4), tolerance: 0.0)
   polygons = map.polygons(9)
   for x in -4..44 {
     for y in -4..36 {

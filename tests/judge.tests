@@ -2,7 +2,7 @@
 // package's geometry, and gets its exact answers in another way.
 
 import math
-import rugged { Point, Polygon, Region, Window }
+import rugged { Point, Polygon, Region, RoughMap, Window }
 import ./shapes
 
 // This is exact while the coordinates' products neither overflow nor underflow.
@@ -147,6 +147,21 @@ pub fn expect_landmarks_at_home(regions: [Region<Int>], polygons: [Polygon]) {
       for i, polygon in polygons { expect is_strictly_inside(landmark, polygon) == (i == home) }
     }
   }
+}
+
+// Judges each depth up to this one.
+pub fn expect_rules(regions: [Region<Int>], map: RoughMap, depth: Size) {
+  straight = map.polygons(0)
+  var coarse = copy straight
+  for level in 1..=depth {
+    fine = map.polygons(level)
+    expect_refinement(coarse, fine)
+    expect not has_crossing(fine)
+    expect_landmarks_at_home(regions, fine)
+    coarse = fine
+  }
+
+  expect_refinement(straight, coarse)
 }
 
 test "the judge sees crossings, touches and strays" {

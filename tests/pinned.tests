@@ -2,6 +2,7 @@
 // If one fails, the change redraws everyone's maps. Don't update the numbers unless that's meant.
 
 import rugged { Point, Region, roughen }
+import ./maps { first_bend, second_bend, triangle }
 import ./shapes { point, rectangle, ring }
 
 // This is FNV-1a, over the bytes of each path's size and coordinates.
@@ -29,23 +30,23 @@ fn province() -> List<Region<Int>> {
   ]
 }
 
-fn roughness(kind: Int, other: Int?) -> F64 { [0.5, 1.0, 0.0, 0.8][(kind + (other else 1)) % 4] }
+fn province_roughness(kind: Int, other: Int?) -> F64 {
+  [0.5, 1.0, 0.0, 0.8][(kind + (other else 1)) % 4]
+}
 
 test "a seed draws the coast that it always has" {
-  triangle = Region { kind: 0, outline: ring([(0, 0), (8, 0), (4, 6)]) }
-  coast = roughen([triangle], (_, _) => 0.9, seed: 7).borders(2)[0].points
-  expect coast.map(p => (p.x, p.y)) == [
-    (0.0, 0.0),
-    (3.0784690295751878, -0.027562291914417725),
-    (4.86794737570786, 1.0409166898554363),
-    (6.37743853159761, 0.27785119787129453),
-    (8.0, 0.0),
+  expect triangle().borders(2)[0].points == [
+    point(0, 0),
+    second_bend,
+    first_bend,
+    Point { x: 6.37743853159761, y: 0.27785119787129453 },
+    point(8, 0),
   ]
 }
 
 // Returns the fingerprints of the polygons and of the borders.
 fn drawn_by(seed: Int, places: Int? = none) -> (u64, u64) {
-  map = roughen(province(), roughness, seed, places: places)
+  map = roughen(province(), province_roughness, seed, places: places)
   rings = map.polygons(7).flat_map(polygon => [polygon.outline] + polygon.holes)
   (fingerprint(rings), fingerprint(map.borders(7).map(border => border.points)))
 }

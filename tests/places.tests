@@ -2,9 +2,11 @@
 
 import random
 import rugged { Point, Polygon, Region, RoughMap, Window, roughen }
-import ./rules { expect_rules, wild }
+import ./answers { message_of, polygons_at }
+import ./awkward { with_close_landmarks }
+import ./judge { expect_rules }
+import ./maps { cell_map, first_bend, harbor, moved, triangle, wild }
 import ./shapes { point, rectangle, ring }
-import ./zoom { awkward_regions, harbor, polygons_at, triangle }
 
 fn printed(points: [Point]) -> Text { points.map(p => "({p.x},{p.y})").join(" ") }
 
@@ -15,7 +17,7 @@ test triangle_at_depth_1 {
   0 => "(0,0) (5,1) (8,0) (8,4) (4,6) (1,4)"
 }
 
-expect triangle().polygon(0, 1).outline[1] == Point { x: 4.86794737570786, y: 1.0409166898554363 }
+expect triangle().polygon(0, 1).outline[1] == first_bend
 
 test "negative coordinates are rounded too" {
   outline = ring([(0, 0), (-8, 0), (-4, -6)])
@@ -60,12 +62,8 @@ expect triangle(each(0..=9)) succeeds
 expect triangle(each(10, -1, Int.max_value(), Int.min_value())) fails rugged.Problem.bad_places
 
 test "bad places are refused with the reason, even for an empty map" {
-  _ = roughen(List<Region<Int>>(), wild, places: 10) catch e {
-    expect "{e}" == "the number of decimal places has to be from 0 to 9"
-    return
-  }
-
-  panic("the places were accepted")
+  expect message_of(() => roughen(List<Region<Int>>(), wild, places: 10))
+    == "the number of decimal places has to be from 0 to 9"
 }
 
 fn bends_of(map: RoughMap, depth: Size) -> List<Point> {
@@ -76,10 +74,9 @@ fn bends_of(map: RoughMap, depth: Size) -> List<Point> {
 test "rounded bends keep the rules, and have no more than their places" {
   (seed, places, size) = (each(0..9), each(0, 2, 9), each(2.0, 16.0))
   var rng = random.new(seed)
-  shapes = if seed % 2 == 0 { rules.cell_map(3, 3, seed) } else { narrow_wedges() }
-  regions = rules
-    .moved(shapes, p => (p - point(1, 1)) * size * F64(10).powi(-places))
-    .map(region => rules.with_close_landmarks(region, edit rng))
+  shapes = if seed % 2 == 0 { cell_map(3, 3, seed) } else { narrow_wedges() }
+  regions = moved(shapes, p => (p - point(1, 1)) * size * F64(10).powi(-places))
+    .map(region => with_close_landmarks(region, edit rng))
 
   map = roughen(regions, wild, seed, places: places)
   expect map.polygons(0) == roughen(regions, wild, seed).polygons(0)
@@ -105,7 +102,7 @@ test "another bend is tried where rounding would lose a landmark" {
 
 test "a border with no whole number in its room stays straight" {
   stripes = List.filled_by(3, i => Region { kind: Int(i), outline: rectangle(0, i, 500, i + 1) })
-  regions = rules.moved(stripes, p => (p + point(0, 2)) * 0.125)
+  regions = moved(stripes, p => (p + point(0, 2)) * 0.125)
   map = roughen(regions, wild, each(0..10), places: 0)
   expect_rules(regions, map, 6)
   expect map.polygon(1, 6).outline == regions[1].outline and map.polygon(0, 6).outline.size > 4

@@ -3,9 +3,9 @@
 import math { tau }
 import random
 import rugged { Point, Polygon, Problem, Region, Window, roughen }
+import ./answers { message_of }
 import ./judge
-import ./messages { message_of }
-import ./rules { wild }
+import ./maps { moved, wild }
 import ./shapes { point, rectangle, ring }
 
 fn plain(take outline: List<Point>, take holes: List<List<Point>> = []) -> Region<Int> {
@@ -148,7 +148,7 @@ test "with a tolerance, the reason is still true of the map as it was given" {
 test "a huge or a tiny overlap is named where it is too" {
   scale = F64(1).ldexp(each(-1000, 0, 990))
   regions = [plain(rectangle(0, 0, 10, 10)), plain(ring([(7, 3), (16, 3), (16, 6)]))]
-  expect refusal(rules.moved(regions, p => p * scale)) == :overlap(0, 1, point(10, 4) * scale)
+  expect refusal(moved(regions, p => p * scale)) == :overlap(0, 1, point(10, 4) * scale)
 }
 
 // Joining its first two corners takes the border past its landmark.

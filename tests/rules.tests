@@ -4,75 +4,17 @@ import math { tau }
 import random
 import rugged { Point, Polygon, Region, RoughMap, roughen }
 import ../demo/voronoi
-import ./judge
-import ./messages { message_of }
+import ./answers { message_of }
+import ./awkward { scattered_triangles, with_close_landmarks }
+import ./judge { expect_rules }
+import ./maps { cell_map, mixed, moved, rough_inside, wild }
 import ./shapes { point, rectangle, ring }
-
-// Most borders are as rough as they can be, and the rest are mild or straight.
-pub fn roughness(kind: Int, other: Int?) -> F64 {
-  [1.0, 1.0, 0.3, 1.0, 0.0][(kind + (other else 0)) % 5]
-}
-
-pub fn wild(_kind: Int, _other: Int?) -> F64 { 1.0 }
-
-// The map's outer edges are straight.
-pub fn rough_inside(_kind: Int, other: Int?) -> F64 {
-  if other is none { 0.0 } else { 0.9 }
-}
-
-pub fn expect_rules(regions: [Region<Int>], map: RoughMap, depth: Size) {
-  straight = map.polygons(0)
-  var coarse = copy straight
-  for level in 1..=depth {
-    fine = map.polygons(level)
-    judge.expect_refinement(coarse, fine)
-    expect not judge.has_crossing(fine)
-    judge.expect_landmarks_at_home(regions, fine)
-    coarse = fine
-  }
-
-  judge.expect_refinement(straight, coarse)
-}
-
-// Adds landmarks that are between a tenth and a billionth of an edge's length from it.
-pub fn with_close_landmarks(take region: Region<Int>, edit rng: random.Rng) -> Region<Int> {
-  polygon = Polygon { outline: region.outline, holes: region.holes }
-  for i, from in polygon.outline {
-    along = polygon.outline[(i + 1) % polygon.outline.size] - from
-    aside = Point { x: along.y, y: -along.x } * F64(10).powi(-1 - rng.below(9))
-    foot = from + along * rng.float()
-    for landmark in [foot + aside, foot - aside] {
-      if rng.chance(0.5) and judge.is_strictly_inside(landmark, polygon) {
-        region.landmarks.push(landmark)
-      }
-    }
-  }
-
-  region
-}
-
-pub fn cell_map(columns: Size, rows: Size, seed: Int) -> List<Region<Int>> {
-  var regions = List<Region<Int>>()
-  for kind, cell in voronoi.cells(columns, rows, seed) {
-    regions.push(Region { kind, outline: cell.outline, landmarks: [cell.site] })
-  }
-
-  regions
-}
-
-pub fn moved(regions: [Region<Int>], to: fn(Point) -> Point) -> List<Region<Int>> {
-  regions.map(region => Region {
-    ..region,
-    outline: region.outline.map(to),
-    landmarks: region.landmarks.map(to),
-  })
-}
 
 test "computed cells keep the rules, with landmarks just inside their edges" {
   seed = each(0..12)
   var rng = random.new(seed)
   regions = cell_map(3, 3, seed).map(region => with_close_landmarks(region, edit rng))
-  expect_rules(regions, roughen(regions, roughness, seed), 4)
+  expect_rules(regions, roughen(regions, mixed, seed), 4)
 }
 
 test "cells whose corners differ by rounding are sealed, all the way out to the frame" {
@@ -83,24 +25,11 @@ test "cells whose corners differ by rounding are sealed, all the way out to the 
   }
 }
 
-// Scatters triangles on a small grid, keeping those that fit. They touch at corners and partway
-// along edges, and leave slivers and pockets between them.
-pub fn scattered_triangles(seed: Int) -> List<Region<Int>> {
-  var rng = random.new(seed), regions = List<Region<Int>>()
-  for kind in 0..60 {
-    region = Region { kind, outline: List.filled_by(3, _ => point(rng.below(7), rng.below(7))) }
-    _ = roughen(regions + [region], roughness) catch _ { continue }
-    regions.push(with_close_landmarks(region, edit rng))
-  }
-
-  regions
-}
-
 test "scattered triangles keep the rules, and keep their corners" {
   seed = each(0..20)
   regions = scattered_triangles(seed)
   expect regions.size > 1
-  map = roughen(regions, roughness, seed)
+  map = roughen(regions, mixed, seed)
   expect_rules(regions, map, 4)
   for i, polygon in map.polygons(4) {
     expect polygon.outline.filter(p => regions[i].outline.has(p)) == regions[i].outline
@@ -192,12 +121,12 @@ test "a huge or a tiny map is roughened as much as any other" {
 
 test "the borders don't depend on the order of the regions, or on which way their rings run" {
   given = cell_map(3, 3, 5)
-  welded = roughen(given, roughness).polygons(0)
+  welded = roughen(given, mixed).polygons(0)
   regions = List.filled_by(given.size, i => Region { ..given[i], outline: welded[i].outline })
   backward =
     regions.reversed().map(region => Region { ..region, outline: region.outline.reversed() })
-  paths = roughen(regions, roughness).borders(3).map(border => border.points)
-  others = roughen(backward, roughness).borders(3).map(border => border.points)
+  paths = roughen(regions, mixed).borders(3).map(border => border.points)
+  others = roughen(backward, mixed).borders(3).map(border => border.points)
   expect others.size == paths.size and others.all(path => paths.has(path))
 }
 

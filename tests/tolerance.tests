@@ -3,8 +3,8 @@
 import random
 import rugged { Point, Polygon, Region, RoughMap, roughen }
 import ../demo/voronoi { nearer_part }
-import ./judge
-import ./rules { cell_map, expect_rules, moved, wild }
+import ./judge { expect_rules }
+import ./maps { cell_map, moved, wild }
 import ./shapes { point, rectangle, ring }
 
 // Moves each region's copy of each corner by itself, by up to `error` along each axis.

@@ -2,10 +2,12 @@
 
 import random
 import rugged { Border, Point, Polygon, Region, RoughMap, Window, roughen }
+import ./answers { polygons_at }
+import ./awkward { awkward_regions }
 import ./judge
-import ./rules
+import ./maps { first_bend, harbor, mixed, triangle, wild }
+import ./model
 import ./shapes { point, rectangle }
-import ./zoom { awkward_regions, harbor, polygons_at, triangle }
 
 fn window_of(left: Int, bottom: Int, right: Int, top: Int) -> Window {
   Window { low: point(left, bottom), high: point(right, top) }
@@ -41,17 +43,16 @@ test "half of the harbor's coast is drawn in full, and the rest is left coarse" 
 }
 
 test "a deep zoom only draws what's near" {
-  center = Point { x: 4.86794737570786, y: 1.0409166898554363 }
-  window = around(center, 0.5e-6)
+  window = around(first_bend, 0.5e-6)
   polygon = triangle().polygons_at_detail(1e-9, window)[0].polygon
-  expect polygon.outline.size < 20_000 and polygon.outline.has(center)
+  expect polygon.outline.size < 20_000 and polygon.outline.has(first_bend)
   expect judge.sides_touching(window, polygon).all(((a, b)) => (b - a).length() <= 1e-9)
 }
 
 // Floats are densest at the origin, so no edge can be bent more often than these.
 test "a corner of the largest map can be drawn at the least detail there is" {
   outline = shapes.ring([(0, 0), (9, 1), (4, 7)]).map(corner => corner * 1e299)
-  map = roughen([Region { kind: 0, outline }], rules.wild)
+  map = roughen([Region { kind: 0, outline }], wild)
   drawn = map.polygons_at_detail(F64.from_bits(1), window_of(0, 0, 0, 0))[0].polygon.outline
   expect drawn[0] == point(0, 0) and drawn[1].x.abs() < 1e-300
 }
@@ -72,7 +73,7 @@ test "a window may be as large as floats allow, and a map may be empty" {
   all = around(point(0, 0), F64.max_value())
   expect harbor().polygons_at_detail(0.5, all) == harbor().polygons_at_detail(0.5)
   expect harbor().borders_at_detail(0.5, all) == harbor().borders_at_detail(0.5)
-  expect roughen(List<Region<Int>>(), rules.wild).polygons_at_detail(0.5, all).is_empty()
+  expect roughen(List<Region<Int>>(), wild).polygons_at_detail(0.5, all).is_empty()
 }
 
 // Many of these have a side through a corner or a bend of the map, and some have no width or
@@ -100,7 +101,7 @@ fn reach_meets(window: Window, a: Point, b: Point, roughness: F64) -> Bool {
 }
 
 fn roughness_of(border: Border, regions: [Region<Int>]) -> F64 {
-  rules.roughness(regions[border.region].kind, border.neighbor.map(other => regions[other].kind))
+  mixed(regions[border.region].kind, border.neighbor.map(other => regions[other].kind))
 }
 
 fn is_in_reach(window: Window, straight: Border, regions: [Region<Int>]) -> Bool {
@@ -110,15 +111,15 @@ fn is_in_reach(window: Window, straight: Border, regions: [Region<Int>]) -> Bool
 test "a window gives the borders that show, bent only where their reach meets it" {
   (seed, detail) = (each(0..9), 0.3)
   regions = awkward_regions(seed)
-  map = roughen(regions, rules.roughness, seed, places: each(none, 0, 1))
-  (whole, lines) = (map.borders_at_detail(detail), zoom.lines_by_depth(map))
+  map = roughen(regions, mixed, seed, places: each(none, 0, 1))
+  (whole, lines) = (map.borders_at_detail(detail), model.lines_by_depth(map))
   var rng = random.new(seed)
   for _ in 0..40 {
     window = random_window(whole.flat_map(border => border.points), edit rng)
     var rest = map.borders_at_detail(detail, window).reversed()
     for i, straight in map.borders(0) {
       (start, end) = (straight.points[0], straight.points[1])
-      points = [start] + zoom.model(lines[i], start, end, (a, b) => {
+      points = [start] + model.points_after(lines[i], start, end, (a, b) => {
         (b - a).length() > detail and reach_meets(window, a, b, roughness_of(straight, regions))
       })
 
@@ -139,7 +140,7 @@ test "a window gives the borders that show, bent only where their reach meets it
 test "a window gives the regions that show, and they look as they do with no window" {
   (seed, detail) = (each(0..9), each(1.0, 0.2))
   regions = awkward_regions(seed)
-  map = roughen(regions, rules.roughness, seed, places: each(none, 0, 1))
+  map = roughen(regions, mixed, seed, places: each(none, 0, 1))
   (whole, straight) = (polygons_at(map, detail), map.borders(0))
   var rng = random.new(seed)
   for _ in 0..40 {
@@ -168,7 +169,7 @@ test "a window gives the regions that show, and they look as they do with no win
 test "the rules hold in every window, and a finer view of a wider one keeps its points" {
   seed = each(0..9)
   regions = awkward_regions(seed)
-  map = roughen(regions, rules.roughness, seed, places: each(none, 0, 1))
+  map = roughen(regions, mixed, seed, places: each(none, 0, 1))
   straight = map.polygons(0)
   var rng = random.new(seed)
   for _ in 0..8 {
@@ -197,5 +198,5 @@ test "a long edge is left out of a window that other regions keep it from" {
     Region { kind: 2, outline: lake },
   ]
 
-  expect regions_in(roughen(regions, rules.wild), 1.0, window_of(24, 24, 26, 26)) == [1, 2]
+  expect regions_in(roughen(regions, wild), 1.0, window_of(24, 24, 26, 26)) == [1, 2]
 }
