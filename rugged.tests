@@ -10,7 +10,7 @@ fn only_coasts(kind: Terrain, other: Terrain?) -> F64 {
 
 fn land(take outline: List<Point>) -> Region<Terrain> { Region { kind: :land, outline } }
 
-fn shore() -> List<Region<Terrain>> {
+fn land_and_sea() -> List<Region<Terrain>> {
   [land(rectangle(0, 0, 10, 10)), Region { kind: :sea, outline: rectangle(10, 0, 20, 10) }]
 }
 
@@ -22,21 +22,22 @@ test "depth 0 gives the polygons back" {
 }
 
 test "each kind of border has its own roughness, and neighbors share its points" {
-  [west, east] = roughen(shore(), only_coasts).polygons(3) else panic("there are two regions")
+  [west, east] =
+    roughen(land_and_sea(), only_coasts).polygons(3) else panic("there are two regions")
   expect west.outline.size == 4 + 7 and east.outline.size == 4 + 7
   expect west.outline[2..9] == east.outline[4..].reversed()
   expect west.outline[2..9].all(bend => bend.x != 10.0)
 }
 
 test "one region can be drawn by itself" {
-  var regions = shore()
+  var regions = land_and_sea()
   regions[1].holes.push(rectangle(13, 3, 16, 6))
   map = roughen(regions, wild)
   expect map.region_count() == 2 and map.polygons(4) == [map.polygon(0, 4), map.polygon(1, 4)]
 }
 
 test "each border is listed once, with its regions and the points of their outlines" {
-  map = roughen(shore(), only_coasts)
+  map = roughen(land_and_sea(), only_coasts)
   borders = map.borders(3)
   expect borders.map(border => (border.region, border.neighbor))
     == [(0, none), (0, 1), (0, none), (0, none), (1, none), (1, none), (1, none)]
@@ -44,8 +45,10 @@ test "each border is listed once, with its regions and the points of their outli
 }
 
 test "the seed chooses the bends" {
-  expect roughen(shore(), wild, seed: 1).polygons(3) == roughen(shore(), wild, seed: 1).polygons(3)
-  expect roughen(shore(), wild, seed: 1).polygons(3) != roughen(shore(), wild, seed: 2).polygons(3)
+  expect roughen(land_and_sea(), wild, seed: 1).polygons(3)
+    == roughen(land_and_sea(), wild, seed: 1).polygons(3)
+  expect roughen(land_and_sea(), wild, seed: 1).polygons(3)
+    != roughen(land_and_sea(), wild, seed: 2).polygons(3)
 }
 
 test "a map may be empty" {
@@ -55,7 +58,7 @@ test "a map may be empty" {
 test "a coordinate that's out of range is refused, wherever it is" {
   number = each(F64.nan(), F64.infinity(), -1e301)
   bad = each(Point { x: number, y: 1.0 }, Point { x: 1.0, y: number })
-  var regions = shore()
+  var regions = land_and_sea()
   match each(0, 1, 2) {
     0 => regions[1].outline.push(bad)
     1 => regions[1].holes.push([bad])
@@ -66,7 +69,7 @@ test "a coordinate that's out of range is refused, wherever it is" {
 }
 
 test "a landmark that isn't strictly inside its own region is refused" {
-  var regions = shore()
+  var regions = land_and_sea()
   regions[0].holes.push(rectangle(4, 4, 6, 6))
   regions[0].landmarks.push(
     each(point(15, 5), point(-1, 5), point(10, 5), point(0, 0), point(5, 5))
@@ -76,8 +79,8 @@ test "a landmark that isn't strictly inside its own region is refused" {
 
 test "a roughness has to be from 0 to 1, and the same from both sides" {
   number = each(-0.1, 1.1, F64.nan())
-  expect roughen(shore(), (_, _) => number) fails :bad_roughness(0, none)
-  expect roughen(shore(), (kind, _) => if kind is :land {
+  expect roughen(land_and_sea(), (_, _) => number) fails :bad_roughness(0, none)
+  expect roughen(land_and_sea(), (kind, _) => if kind is :land {
     0.5
   } else {
     0.2

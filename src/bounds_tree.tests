@@ -24,6 +24,6 @@ test "a search finds what a scan of every item does" {
 }
 
 test "items can all be at one point" {
-  spot = Bounds.of_point(Point { x: 3.0, y: 3.0 })
-  expect BoundsTree.new(List.filled(20, spot)).overlapping(spot).size == 20
+  dot = Bounds.of_point(Point { x: 3.0, y: 3.0 })
+  expect BoundsTree.new(List.filled(20, dot)).overlapping(dot).size == 20
 }

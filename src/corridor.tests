@@ -61,7 +61,7 @@ fn Corridor.is_open_to(self, point: Point) -> Bool {
 }
 
 // Bends seldom reach the rim of a corridor, so a small overlap could go unseen in the outlines.
-test "no spot is in two edges' corridors, or in both halves of one" {
+test "no point is in two edges' corridors, or in both halves of one" {
   seed = each(0..20)
   var rng = random.new(seed), spans = List<Segment>()
   for _ in 0..30 {
@@ -78,9 +78,9 @@ test "no spot is in two edges' corridors, or in both halves of one" {
   })
 
   for _ in 0..1000 {
-    spot = random_point(edit rng)
-    expect corridors.count(corridor => corridor.is_open_to(spot)) <= 1
-    expect halves.count(half => half.is_open_to(spot)) <= 1
+    point = random_point(edit rng)
+    expect corridors.count(corridor => corridor.is_open_to(point)) <= 1
+    expect halves.count(half => half.is_open_to(point)) <= 1
   }
 }
 

@@ -1,15 +1,15 @@
 import ../tests/shapes { segment }
 
 type Coordinate = Int where 0 <= it <= 5
-data Spot { x: Coordinate, y: Coordinate }
+data GridPoint { x: Coordinate, y: Coordinate }
 
-fn Spot.point(self) -> Point { Point { x: F64(@x), y: F64(@y) } }
+fn GridPoint.point(self) -> Point { Point { x: F64(@x), y: F64(@y) } }
 
 test "there's a divider exactly when the segments don't collide" (
-  p: Spot,
-  q: Spot,
-  r: Spot,
-  s: Spot,
+  p: GridPoint,
+  q: GridPoint,
+  r: GridPoint,
+  s: GridPoint,
 ) {
   a = Segment { from: p.point(), to: q.point() }
   b = Segment { from: r.point(), to: s.point() }

@@ -92,7 +92,7 @@ test "triangles on a small grid are refused exactly when two of them share groun
 }
 
 // On so small a grid, many rings touch, cross or retrace themselves.
-fn random_ring(edit rng: random.Rng) -> List<Point> {
+fn random_scribble(edit rng: random.Rng) -> List<Point> {
   List.filled_by(3 + rng.below(4), _ => point(rng.below(4), rng.below(4)))
 }
 
@@ -105,7 +105,7 @@ test "where a ring starts and which way it runs never decide whether it's accept
   var rng = random.new(each(0..4)), accepted = 0
   frame = rectangle(-1, -1, 4, 4)
   for _ in 0..1000 {
-    given = random_ring(edit rng)
+    given = random_scribble(edit rng)
     start = rng.below(given.size)
     redrawn = (given[start..] + given[..start]).reversed()
     expect is_accepted(Polygon { outline: redrawn }) == is_accepted(Polygon { outline: given })
@@ -129,8 +129,8 @@ test "an accepted ring goes once around its inside, one way, and a hole's is in 
   places = List.filled_by(144, i => point(i % 12, i / 12) * 0.25 + Point { x: 0.013, y: 0.007 })
   var rng = random.new(each(0..4)), accepted = 0
   for _ in 0..3000 {
-    outline = if rng.chance(0.8) { rectangle(0, 0, 2, 3) } else { random_ring(edit rng) }
-    hole = random_ring(edit rng)
+    outline = if rng.chance(0.8) { rectangle(0, 0, 2, 3) } else { random_scribble(edit rng) }
+    hole = random_scribble(edit rng)
     if not is_accepted(Polygon { outline, holes: [hole] }) { continue }
     for corners in [outline, hole] {
       turns = places.map(place => windings(corners, place)).filter(count => count != 0.0)

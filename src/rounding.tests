@@ -1,9 +1,9 @@
 import random
 import ../tests/maps { first_bend }
 
-fn printed(number: F64, places: Places) -> Text { "{nearest_decimal(number, places)}" }
+fn rounded_as_text(number: F64, places: Places) -> Text { "{nearest_decimal(number, places)}" }
 
-test printed {
+test rounded_as_text {
   first_bend.x, 2        => "4.87"
   first_bend.x, 0        => "5"
   first_bend.x, 9        => "4.867947376"

@@ -23,7 +23,7 @@ fn roughness(_kind: Bool, other: Bool?) -> F64 {
   if other is none { 0.0 } else { 1.0 }
 }
 
-fn check(regions: [Region<Bool>], places: Int?) {
+fn draw_and_check(regions: [Region<Bool>], places: Int?) {
   start = Clock.monotonic()
   map = rugged.roughen(regions, roughness, places: places)
   surveyed = Clock.monotonic()
@@ -46,7 +46,7 @@ fn main() {
   regions = voronoi.cells(columns, rows, 1)
     .map(cell => Region { kind: true, outline: cell.outline, landmarks: [cell.site] })
 
-  check(regions, places: none)
+  draw_and_check(regions, places: none)
   Console.print("With 2 places:")
-  check(regions, places: 2)
+  draw_and_check(regions, places: 2)
 }

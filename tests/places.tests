@@ -8,9 +8,11 @@ import ./judge { expect_rules }
 import ./maps { cell_map, first_bend, harbor, moved, triangle, wild }
 import ./shapes { point, rectangle, ring }
 
-fn printed(points: [Point]) -> Text { points.map(p => "({p.x},{p.y})").join(" ") }
+fn points_as_text(points: [Point]) -> Text { points.map(p => "({p.x},{p.y})").join(" ") }
 
-fn triangle_at_depth_1(places: Int) -> Text { printed(triangle(places).polygons(1)[0].outline) }
+fn triangle_at_depth_1(places: Int) -> Text {
+  points_as_text(triangle(places).polygons(1)[0].outline)
+}
 
 test triangle_at_depth_1 {
   2 => "(0,0) (4.87,1.04) (8,0) (8.17,4.24) (4,6) (1.33,4.24)"
@@ -22,7 +24,7 @@ expect triangle().polygon(0, 1).outline[1] == first_bend
 test "negative coordinates are rounded too" {
   outline = ring([(0, 0), (-8, 0), (-4, -6)])
   map = roughen([Region { kind: 0, outline }], (_, _) => 0.9, seed: 7, places: 2)
-  expect printed(map.polygon(0, 1).outline)
+  expect points_as_text(map.polygon(0, 1).outline)
     == "(0,0) (-3.64,1.63) (-8,0) (-7.3,-3.13) (-4,-6) (-0.99,-3.31)"
 }
 
@@ -43,7 +45,7 @@ test "six places hardly move the triangle's bends" {
 test "the harbor's coast is rounded, and its straight borders stay straight" {
   rough = harbor(2).borders(1).filter(border => border.points.size > 2)
   expect rough.map(border => (border.region, border.neighbor)) == [(0, 1)]
-  expect printed(rough[0].points) == "(10,0) (11.99,5.1) (10,10)"
+  expect points_as_text(rough[0].points) == "(10,0) (11.99,5.1) (10,10)"
 }
 
 test "details, windows and clicks use the rounded bends" {
@@ -66,7 +68,7 @@ test "bad places are refused with the reason, even for an empty map" {
     == "the number of decimal places has to be from 0 to 9"
 }
 
-fn bends_of(map: RoughMap, depth: Size) -> List<Point> {
+fn bends_at_depth(map: RoughMap, depth: Size) -> List<Point> {
   map.borders(depth).flat_map(border => border.points[1..border.points.size - 1])
 }
 
@@ -81,7 +83,7 @@ test "rounded bends keep the rules, and have no more than their places" {
   map = roughen(regions, wild, seed, places: places)
   expect map.polygons(0) == roughen(regions, wild, seed).polygons(0)
   expect_rules(regions, map, 5)
-  bends = bends_of(map, 5)
+  bends = bends_at_depth(map, 5)
   expect not bends.is_empty() and bends.all(bend => is_short(bend, places))
 }
 
@@ -121,7 +123,7 @@ test "bending stops when the places run out, whatever the depth or the detail" {
 }
 
 // The coast runs from `south` to `north`, with land to the west, and it's the only rough border.
-fn shore(south: Point, north: Point, landmark: Point) -> List<Region<Int>> {
+fn coast_between(south: Point, north: Point, landmark: Point) -> List<Region<Int>> {
   outline: List<Point> = [point(0, 0), south, north, Point { x: 0.0, y: north.y }]
   [
     Region { kind: 0, outline, landmarks: [landmark] },
@@ -133,27 +135,28 @@ fn in_whole_numbers(regions: [Region<Int>], roughness: F64, seed: Int) -> RoughM
   roughen(regions, (_, other) => if other is none { 0.0 } else { roughness }, seed, places: 0)
 }
 
-const long_shore = shore(point(1000, 0), point(1001, 1000), point(1000, 500))
+const long_coast = coast_between(point(1000, 0), point(1001, 1000), point(1000, 500))
 
 test "a coast with a landmark just behind it bends, whatever the seed" {
-  short_shore = shore(Point { x: 10.1, y: 0.0 }, Point { x: 10.1, y: 10.0 }, point(10, 5))
-  (regions, roughness) = each((long_shore, 0.3), (short_shore, 0.9))
+  short_coast = coast_between(Point { x: 10.1, y: 0.0 }, Point { x: 10.1, y: 10.0 }, point(10, 5))
+  (regions, roughness) = each((long_coast, 0.3), (short_coast, 0.9))
   for seed in 0..1000 {
     map = in_whole_numbers(regions, roughness, seed)
-    bends = bends_of(map, 1)
+    bends = bends_at_depth(map, 1)
     expect bends.size == 1 and is_short(bends[0], 0)
     expect_rules(regions, map, 1)
   }
 }
 
 test "a long coast wanders, even if its first bend is slight" {
-  expect bends_of(in_whole_numbers(long_shore, 0.3, seed: 2), 1) == [point(1102, 572)]
-  expect bends_of(in_whole_numbers(long_shore, 0.3, seed: 525), 8).any(bend => bend.x > 1010.0)
+  expect bends_at_depth(in_whole_numbers(long_coast, 0.3, seed: 2), 1) == [point(1102, 572)]
+  expect bends_at_depth(in_whole_numbers(long_coast, 0.3, seed: 525), 8)
+    .any(bend => bend.x > 1010.0)
 }
 
 test "the harbor's coast never has all of its bends rounded onto its straight line" {
-  regions = shore(point(10, 0), point(10, 10), Point { x: 9.9, y: 5.0 })
+  regions = coast_between(point(10, 0), point(10, 10), Point { x: 9.9, y: 5.0 })
   for seed in 0..1000 {
-    expect bends_of(in_whole_numbers(regions, 0.9, seed), 2).any(bend => bend.x != 10.0)
+    expect bends_at_depth(in_whole_numbers(regions, 0.9, seed), 2).any(bend => bend.x != 10.0)
   }
 }

@@ -78,7 +78,7 @@ fn is_true(problem: Problem, regions: [Region<Int>]) -> Bool {
   }
 }
 
-fn random_ring(edit rng: random.Rng) -> List<Point> {
+fn random_triangle_or_rectangle(edit rng: random.Rng) -> List<Point> {
   if rng.chance(0.5) {
     return List.filled_by(3, _ => point(rng.below(7), rng.below(7)))
   }
@@ -89,9 +89,9 @@ fn random_ring(edit rng: random.Rng) -> List<Point> {
 
 // Most of these have a mistake, and many have several.
 fn careless_map(edit rng: random.Rng) -> List<Region<Int>> {
-  var regions = List.filled_by(rng.below(3), _ => plain(random_ring(edit rng)))
+  var regions = List.filled_by(rng.below(3), _ => plain(random_triangle_or_rectangle(edit rng)))
   if regions.is_empty() or rng.chance(0.3) {
-    holes = List.filled_by(1 + rng.below(2), _ => random_ring(edit rng))
+    holes = List.filled_by(1 + rng.below(2), _ => random_triangle_or_rectangle(edit rng))
     regions.append(holes.filter(_ => rng.chance(0.8)).map(hole => plain(hole)))
     regions.push(plain(rectangle(0, 0, 6, 6), holes))
   }
