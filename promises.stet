@@ -1,28 +1,24 @@
-// The promises that neighbors are sealed, borders never cross and landmarks stay inside, for any
-// map that `roughen` returns. src/spot.stet says what their words mean.
+// Everything that's proved of a map that `roughen` returns, in README.md's order:
 //
-// Those that require `estimates_are_right` assume that the quick estimate of which side of a line a
-// point is on is never wrong. That's only tested.
+// 1. Borders never cross: `borders_never_cross`, `borders_never_cross_at_detail`,
+//    `lines_never_cross`, `polygons_follow_borders` and `polygons_follow_lines`.
+// 2. Landmarks stay in their regions: `has_landmarks_of`, `landmarks_stay_inside` and
+//    `landmarks_stay_inside_at_detail`.
+// 3. Neighbors stay sealed: `neighbors_share_points`.
+// 4. A window doesn't change the picture inside it: `window_keeps_polygons` and
+//    `window_keeps_borders`.
+// 5. Corners are kept: `has_corners_of` and `detail_keeps_corners`.
+// 6. A finer polygon passes through a coarser one's points: `finer_keeps_coarser` and
+//    `finer_detail_keeps_coarser`.
+// 7. No bend has more than the given places: `has_places`, `bends_have_their_places` and
+//    `bends_have_their_places_at_detail`.
+//
+// `roughen` itself claims the three that begin with `has_`. The first four promises require
+// `estimates_are_right`, so they assume that the quick estimate of which side of a line a point is
+// on is never wrong. That's only tested. src/spot.stet and proofs/lines.stet say what their words
+// mean.
 
 part of rugged
-
-// If two sides of the straight polygons have more than an end in common, they're the same edge. So
-// in any view they have exactly the same points.
-internal proof fn neighbors_share_points(map: RoughMap, a: Step, b: Step, view: View, spot: Spot) {
-  require estimates_are_right()
-
-  claim if a.side(map.network.edges) is some(one)
-      and b.side(map.network.edges) is some(other)
-      and spot.is_collision_of(one, other) {
-    (ours, theirs) = (map.stretch(a, view) + [one.to], map.stretch(b, view) + [other.to])
-    a.edge == b.edge and (identical(ours, theirs) or identical(ours, theirs.reversed()))
-  }
-
-  if a.edge < map.network.edges.size and b.edge < map.network.edges.size {
-    on_reversed_segment(spot, map.network.edges[a.edge].span)
-    on_reversed_segment(spot, map.network.edges[b.edge].span)
-  }
-}
 
 // At any depth, two borders only meet at an end of both, and no border meets itself.
 internal proof fn borders_never_cross(
@@ -126,6 +122,13 @@ internal proof fn polygons_follow_lines(
   }
 }
 
+// `roughen` claims this, so `landmarks_stay_inside` covers every landmark that was given.
+spec fn RoughMap.has_landmarks_of<Kind>(self, regions: [Region<Kind>]) -> Bool {
+  every region in regions {
+    every landmark in region.landmarks { @has_landmark(landmark) }
+  }
+}
+
 // At any depth, a landmark is on no region's border, and is inside just the regions that it's
 // inside at depth 0.
 // - That it's in its own region at depth 0 is checked by `roughen`, and that check is only tested.
@@ -161,6 +164,24 @@ internal proof fn landmarks_stay_inside_at_detail(
   borders_avoid_landmark(map, landmark, view_of(detail, window))
   if map.polygons_at_detail(detail, window) returns shown and i < shown.size {
     polygon_is_walked(map, shown[i].region, view_of(detail, window), Spot.at(landmark))
+  }
+}
+
+// If two sides of the straight polygons have more than an end in common, they're the same edge. So
+// in any view they have exactly the same points.
+internal proof fn neighbors_share_points(map: RoughMap, a: Step, b: Step, view: View, spot: Spot) {
+  require estimates_are_right()
+
+  claim if a.side(map.network.edges) is some(one)
+      and b.side(map.network.edges) is some(other)
+      and spot.is_collision_of(one, other) {
+    (ours, theirs) = (map.stretch(a, view) + [one.to], map.stretch(b, view) + [other.to])
+    a.edge == b.edge and (identical(ours, theirs) or identical(ours, theirs.reversed()))
+  }
+
+  if a.edge < map.network.edges.size and b.edge < map.network.edges.size {
+    on_reversed_segment(spot, map.network.edges[a.edge].span)
+    on_reversed_segment(spot, map.network.edges[b.edge].span)
   }
 }
 
@@ -208,6 +229,76 @@ internal proof fn window_keeps_borders(map: RoughMap, detail: F64, window: Windo
   }
 }
 
+// `roughen` claims this. At depth 0, each ring has the corners that it was given, in order, or
+// others of the map's that are within the tolerance of them. `finer_keeps_coarser` carries that to
+// every depth.
+spec fn RoughMap.has_corners_of<Kind>(self, regions: [Region<Kind>], tolerance: F64?) -> Bool {
+  if @polygons(0) returns straight {
+    keeps_corners(straight, regions, tolerance else (largest_coordinate(regions) * 1e-12))
+  }
+}
+
+// At any detail and in any window, a polygon passes through the corners that it has at depth 0.
+pub proof fn detail_keeps_corners(map: RoughMap, detail: F64, window: Window?) {
+  claim if map.polygons_at_detail(detail, window) returns rough
+      and map.polygons(0) returns straight {
+    every shown in rough { is_refinement(shown.polygon, straight[shown.region]) }
+  }
+
+  view = view_of(detail, window)
+  prove every boundary in map.network.boundaries { map.keeps_points(boundary, plain, view) } by {
+    rings_are_kept(map, boundary, plain, view)
+  }
+}
+
+// A finer polygon passes through all the points of a coarser one, in the same order.
+pub proof fn finer_keeps_coarser(map: RoughMap, region: Size, coarse: Size, fine: Size) {
+  require region < map.region_count(), coarse <= fine
+
+  claim if map.polygon(region, fine) returns finer {
+    if map.polygon(region, coarse) returns coarser { is_refinement(finer, coarser) }
+  }
+
+  claim if map.polygons(fine) returns finer {
+    if map.polygons(coarse) returns coarser { is_refinement(finer[region], coarser[region]) }
+  }
+
+  rings_are_kept(map, map.network.boundaries[region], View { depth: coarse }, View { depth: fine })
+}
+
+// So does one at a smaller detail, in the same window or one that contains it.
+pub proof fn finer_detail_keeps_coarser(
+  map: RoughMap,
+  coarse: F64,
+  inner: Window?,
+  fine: F64,
+  outer: Window?,
+) {
+  require fine <= coarse
+  require if outer is some(wide) {
+    inner is some(narrow) and wide.bounds().has(narrow.low) and wide.bounds().has(narrow.high)
+  }
+
+  claim if map.polygons_at_detail(fine, outer) returns finer
+      and map.polygons_at_detail(coarse, inner) returns coarser {
+    every one in finer {
+      every other in coarser {
+        if one.region == other.region { is_refinement(one.polygon, other.polygon) }
+      }
+    }
+  }
+
+  (before, after) = (view_of(coarse, inner), view_of(fine, outer))
+  prove every boundary in map.network.boundaries { map.keeps_points(boundary, before, after) } by {
+    rings_are_kept(map, boundary, before, after)
+  }
+}
+
+// `roughen` claims this, so `bends_have_their_places` is about the places that were given.
+spec fn RoughMap.has_places(self, places: Int?) -> Bool {
+  if places is some(given) { @survey.places is some(kept) and kept == given }
+}
+
 // At any depth, each point between a border's corners has no more than the map's decimal places.
 // So has each point of a polygon, unless it's one of the map's corners.
 internal proof fn bends_have_their_places(map: RoughMap, depth: Size) {
@@ -242,6 +333,19 @@ internal proof fn polygons_agree(map: RoughMap, region: Size, depth: Size) {
   claim if map.polygons(depth) returns all and map.polygon(region, depth) returns one {
     identical(all[region], one)
   }
+}
+
+spec fn keeps_corners<Kind>(polygons: [Polygon], regions: [Region<Kind>], tolerance: F64) -> Bool {
+  given = regions.map(region => Polygon { outline: region.outline, holes: region.holes })
+  polygons.size == given.size and every i, polygon in polygons {
+    polygon.is_welding_of(given[i], points_of(rings_of(given)), tolerance)
+  }
+}
+
+pub spec fn is_refinement(fine: Polygon, coarse: Polygon) -> Bool {
+  passes_through(fine.outline, coarse.outline)
+    and fine.holes.size == coarse.holes.size
+    and every i, hole in fine.holes { passes_through(hole, coarse.holes[i]) }
 }
 
 spec fn RoughMap.has_landmark(self, point: Point) -> Bool {

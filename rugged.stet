@@ -5,16 +5,13 @@
 //     for polygon in map.polygons(depth: 5) { draw(polygon.outline, polygon.holes) }
 //
 // A viewer that pans and zooms wants `polygons_at_detail` and `region_at_detail` instead.
+//
+// promises.stet lists what's proved. The claims here tie each call's answer to those promises.
 
 pub module
 
-part promises
-part src/checks
-part proofs/corners
-part proofs/outlines
-part proofs/places
-part proofs/refinement
-part proofs/windows
+part src/checks, src/drawing, promises
+part proofs/corners, proofs/lines, proofs/outlines, proofs/places, proofs/refinement, proofs/windows
 
 import ./src/blame { Symptom, reason_for }
 import ./src/bounds { Bounds }
@@ -95,25 +92,12 @@ pub fn roughen<Kind: Copy>(
   tolerance: F64? = none,
   places: Int? = none,
 ) -> RoughMap fails Problem {
-  // At depth 0, each ring has the corners that it was given, in order, or others of the map's that
-  // are within the tolerance of them. `finer_keeps_coarser` carries that to every depth, and
-  // `detail_keeps_corners` to every detail.
-  claim if succeeds and result.polygons(0) returns straight {
-    keeps_corners(straight, regions, tolerance else (largest_coordinate(regions) * 1e-12))
-  } by {
+  claim if succeeds { result.has_corners_of(regions, tolerance) } by {
     depth_zero_is_welded(result)
   }
 
-  // So `landmarks_stay_inside` covers every landmark that was given.
   claim if succeeds {
-    every region in regions {
-      every landmark in region.landmarks { result.has_landmark(landmark) }
-    }
-  }
-
-  // So `bends_have_their_places` is about the places that were given.
-  claim if succeeds and places is some(given) {
-    result.survey.places is some(kept) and kept == given
+    result.has_landmarks_of(regions) and result.has_places(places)
   }
 
   refuse_bad_coordinates(regions)
@@ -169,10 +153,7 @@ pub fn RoughMap.borders(self, depth: Size) -> List<Border> {
 pub fn RoughMap.polygons_at_detail(self, detail: F64, window: Window? = none) -> List<RegionPolygon>
     fails ViewProblem {
   claim if succeeds {
-    every shown in result {
-      shown.region < @region_count()
-        and @is_drawn(shown.polygon, @network.boundaries[shown.region], view_of(detail, window))
-    }
+    every shown in result { @is_shown(shown, view_of(detail, window)) }
   }
 
   claim if succeeds and window is none {
@@ -197,11 +178,7 @@ pub fn RoughMap.polygons_at_detail(self, detail: F64, window: Window? = none) ->
 pub fn RoughMap.borders_at_detail(self, detail: F64, window: Window? = none) -> List<Border>
     fails ViewProblem {
   claim if succeeds {
-    every border in result {
-      any edge in 0..@network.edges.size {
-        identical(border.points, @line(edge, view_of(detail, window)))
-      }
-    }
+    every border in result { @has_line(border.points, view_of(detail, window)) }
   }
 
   claim if succeeds and window is none {
@@ -228,155 +205,4 @@ pub fn RoughMap.region_at_depth(self, point: Point, depth: Size) -> Size? fails 
 // Returns the same for `polygons_at_detail(detail)`, and so for any window that has the point.
 pub fn RoughMap.region_at_detail(self, point: Point, detail: F64) -> Size? fails ViewProblem {
   @finder().region_at(point, View.at_detail(detail, window: none))
-}
-
-fn RoughMap.finder(self) -> Finder { Finder { locator: @locator, survey: @survey } }
-
-fn positions(count: Size) -> List<Size> { List.filled_by(count, i => Size(i)) }
-
-fn RoughMap.border(self, position: Size, view: View) -> Border {
-  claim identical(result.points, @line(position, view))
-
-  edge = @network.edges[position]
-  points = [edge.span.from] + @survey.bends(position, view) + [edge.span.to]
-  Border { region: edge.region(), neighbor: edge.neighbor(), points }
-}
-
-// Most edges are in two rings, and this saves bending them twice.
-fn RoughMap.all_bends(self, view: View) -> List<List<Point>> {
-  claim @is_cache(result, view)
-
-  List.filled_by(@network.edges.size, edge => @survey.bends(edge, view))
-}
-
-// `cache` has every edge's bends, or else is empty.
-fn RoughMap.trace(self, boundary: Boundary, view: View, cache: [List<Point>]) -> Polygon {
-  proved require @is_cache(cache, view)
-
-  claim @is_drawn(result, boundary, view)
-
-  Polygon {
-    outline: @walk(boundary.outline, view, cache),
-    holes: boundary.holes.map(hole => @walk(hole, view, cache)),
-  }
-}
-
-fn RoughMap.walk(self, steps: [Step], view: View, cache: [List<Point>]) -> List<Point> {
-  proved require @is_cache(cache, view)
-
-  claim identical(result, @ring(steps, view))
-
-  var points = List<Point>()
-  for step in steps {
-    span = @network.edges[step.edge].span
-    bends = if cache.is_empty() { @survey.bends(step.edge, view) } else { cache[step.edge] }
-    points.push(if step.is_forward { span.from } else { span.to })
-    points.append(if step.is_forward { bends } else { bends.reversed() })
-  }
-
-  points
-}
-
-spec fn keeps_corners<Kind>(polygons: [Polygon], regions: [Region<Kind>], tolerance: F64) -> Bool {
-  given = regions.map(region => Polygon { outline: region.outline, holes: region.holes })
-  polygons.size == given.size and every i, polygon in polygons {
-    polygon.is_welding_of(given[i], points_of(rings_of(given)), tolerance)
-  }
-}
-
-spec fn view_of(detail: F64, window: Window?) -> View {
-  View { detail, window: window.map(Window.bounds) }
-}
-
-// What one step adds to a ring: the corner that it leaves, and then its edge's bends. Neighbors
-// step along the same edge, so they get the same points.
-spec fn RoughMap.stretch(self, step: Step, view: View) -> [Point] {
-  edge = @network.edges.get(step.edge) else return []
-  bends = @survey.bends_at(step.edge, view)
-  if step.is_forward { [edge.span.from] + bends } else { [edge.span.to] + bends.reversed() }
-}
-
-// An edge's points, from corner to corner.
-spec fn RoughMap.line(self, position: Size, view: View) -> [Point] {
-  edge = @network.edges.get(position) else return []
-  @stretch(Step { edge: position, is_forward: true }, view) + [edge.span.to]
-}
-
-spec fn RoughMap.ring(self, steps: [Step], view: View) -> [Point] {
-  decreases steps.size
-
-  last = steps.last() else return []
-  @ring(steps[..steps.size - 1], view) + @stretch(last, view)
-}
-
-spec fn RoughMap.is_drawn(self, polygon: Polygon, boundary: Boundary, view: View) -> Bool {
-  identical(polygon.outline, @ring(boundary.outline, view))
-    and polygon.holes.size == boundary.holes.size
-    and every i, hole in polygon.holes { identical(hole, @ring(boundary.holes[i], view)) }
-}
-
-spec fn RoughMap.is_cache(self, cache: [List<Point>], view: View) -> Bool {
-  every edge, bends in cache { identical(bends, @survey.bends_at(edge, view)) }
-}
-
-// A finer polygon passes through all the points of a coarser one, in the same order.
-pub proof fn finer_keeps_coarser(map: RoughMap, region: Size, coarse: Size, fine: Size) {
-  require region < map.region_count(), coarse <= fine
-
-  claim if map.polygon(region, fine) returns finer {
-    if map.polygon(region, coarse) returns coarser { is_refinement(finer, coarser) }
-  }
-
-  claim if map.polygons(fine) returns finer {
-    if map.polygons(coarse) returns coarser { is_refinement(finer[region], coarser[region]) }
-  }
-
-  rings_are_kept(map, map.network.boundaries[region], View { depth: coarse }, View { depth: fine })
-}
-
-// So does one at a smaller detail, in the same window or one that contains it.
-pub proof fn finer_detail_keeps_coarser(
-  map: RoughMap,
-  coarse: F64,
-  inner: Window?,
-  fine: F64,
-  outer: Window?,
-) {
-  require fine <= coarse
-  require if outer is some(wide) {
-    inner is some(narrow) and wide.bounds().has(narrow.low) and wide.bounds().has(narrow.high)
-  }
-
-  claim if map.polygons_at_detail(fine, outer) returns finer
-      and map.polygons_at_detail(coarse, inner) returns coarser {
-    every one in finer {
-      every other in coarser {
-        if one.region == other.region { is_refinement(one.polygon, other.polygon) }
-      }
-    }
-  }
-
-  (before, after) = (view_of(coarse, inner), view_of(fine, outer))
-  prove every boundary in map.network.boundaries { map.keeps_points(boundary, before, after) } by {
-    rings_are_kept(map, boundary, before, after)
-  }
-}
-
-// At any detail and in any window, a polygon passes through the corners that it has at depth 0.
-pub proof fn detail_keeps_corners(map: RoughMap, detail: F64, window: Window?) {
-  claim if map.polygons_at_detail(detail, window) returns rough
-      and map.polygons(0) returns straight {
-    every shown in rough { is_refinement(shown.polygon, straight[shown.region]) }
-  }
-
-  view = view_of(detail, window)
-  prove every boundary in map.network.boundaries { map.keeps_points(boundary, plain, view) } by {
-    rings_are_kept(map, boundary, plain, view)
-  }
-}
-
-pub spec fn is_refinement(fine: Polygon, coarse: Polygon) -> Bool {
-  passes_through(fine.outline, coarse.outline)
-    and fine.holes.size == coarse.holes.size
-    and every i, hole in fine.holes { passes_through(hole, coarse.holes[i]) }
 }
