@@ -25,9 +25,9 @@ import ./src/problem { max_coordinate }
 import ./src/rings { points_of, rings_of }
 import ./src/rounding { Places, is_rounded }
 import ./src/spot {
-  Spot, closed, crossings_reverse, joined_paths_add_up, on_reversed_path, on_reversed_segment,
+  Spot, closed, crossings_reverse, chained_paths_add_up, on_reversed_path, on_reversed_segment,
 }
-import ./src/subsequence { backward, joined, passes_through }
+import ./src/subsequence { reversal_passes_through, chains_pass_through, passes_through }
 import ./src/survey {
   RoughEdge, Survey, edge_avoids_landmark, edge_stays_simple, edges_stay_apart, window_keeps_edge,
 }

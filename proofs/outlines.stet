@@ -117,7 +117,7 @@ proof fn trail_grows(
   claim spot.crossings(trail) == spot.crossings(before) + spot.crossings(last)
 
   prove identical(trail, before + last[1..])
-  joined_paths_add_up(spot, before, last)
+  chained_paths_add_up(spot, before, last)
 }
 
 proof fn step_is_walked(map: RoughMap, step: Step, end: Point, view: View, spot: Spot) {

@@ -25,7 +25,7 @@ proof fn ring_is_kept(map: RoughMap, steps: [Step], coarse: View, fine: View) {
     before = steps[..steps.size - 1]
     ring_is_kept(map, before, coarse, fine)
     stretch_is_kept(map, last, coarse, fine)
-    joined(
+    chains_pass_through(
       map.ring(before, fine),
       map.ring(before, coarse),
       map.stretch(last, fine),
@@ -40,5 +40,8 @@ proof fn stretch_is_kept(map: RoughMap, step: Step, coarse: View, fine: View) {
   claim passes_through(map.stretch(step, fine), map.stretch(step, coarse))
 
   if map.survey.corridor(step.edge) is some(found) { bends_are_kept(found, coarse, fine) }
-  backward(map.survey.bends_at(step.edge, fine), map.survey.bends_at(step.edge, coarse))
+  reversal_passes_through(
+    map.survey.bends_at(step.edge, fine),
+    map.survey.bends_at(step.edge, coarse),
+  )
 }

@@ -19,10 +19,10 @@ import ./plane { Point, Segment, direction, estimates_are_right, turned_right }
 import ./printed
 import ./rounding { Places, is_rounded, last_place, rounded }
 import ./spot {
-  Spot, bounds_meet, bounds_nest, crossings_add_up, joined_paths_add_up, once_on_joined_path,
+  Spot, bounds_meet, bounds_nest, crossings_add_up, chained_paths_add_up, once_on_chained_path,
   sides_swap, shares_side, stays_in_bounds, stays_on_left, sweeps_in_bounds, sweeps_on_left,
 }
-import ./subsequence { joined, passes_through }
+import ./subsequence { chains_pass_through, passes_through }
 import ./view { View }
 
 // At a roughness of 1, a piece's bend and all the later ones stay within this part of its length.

@@ -44,7 +44,7 @@ pub fn Finder.region_at(self, point: Point, view: View) -> Size? fails ViewProbl
   for i in @not_fenced_off(near, point) {
     edge = @locator.edges[i]
     pieces = pieces_of(edge.span, @survey.bends(i, View { ..view, window }))
-    if pieces.any(piece => piece.ends_at(point) or piece.passes_through(point)) {
+    if pieces.any(piece => piece.ends_at(point) or piece.has_partway(point)) {
       return edge.region()
     }
 

@@ -48,7 +48,7 @@ pub fn Locator.region_at(self, point: Point) -> Size? {
   }
 
   is_on_border = @edges_near(Bounds.of_point(point))
-    .any(i => @edges[i].span.ends_at(point) or @edges[i].span.passes_through(point))
+    .any(i => @edges[i].span.ends_at(point) or @edges[i].span.has_partway(point))
   if is_on_border { none } else { @region_west_of(point) }
 }
 

@@ -95,7 +95,7 @@ fn rim_of(edge: Edge) -> Segment {
 // of both, unless that ground is too thin to hold one.
 fn meeting_place(a: Segment, b: Segment) -> Point {
   for (line, end) in [(a, b.from), (a, b.to), (b, a.from), (b, a.to)] {
-    if line.passes_through(end) { return end }
+    if line.has_partway(end) { return end }
   }
 
   crossing = a.crossing_of(b)

@@ -144,7 +144,7 @@ pub spec fn estimates_are_right() -> Bool {
 }
 
 // Says whether a point is on the segment, and isn't one of its ends.
-pub fn Segment.passes_through(self, point: Point) -> Bool {
+pub fn Segment.has_partway(self, point: Point) -> Bool {
   is_between = not @ends_at(point) and precedes(@from, point) == precedes(point, @to)
   is_between and @side_of(point) is :on
 }
@@ -160,10 +160,10 @@ pub fn Segment.collides_with(self, other: Segment) -> Bool {
   }
 
   (@straddles(other) and other.straddles(self))
-    or @passes_through(other.from)
-    or @passes_through(other.to)
-    or other.passes_through(@from)
-    or other.passes_through(@to)
+    or @has_partway(other.from)
+    or @has_partway(other.to)
+    or other.has_partway(@from)
+    or other.has_partway(@to)
 }
 
 // Returns the nearest floats to where the segment crosses a line that has an end on each side.

@@ -12,7 +12,12 @@ pub spec fn passes_through(fine: [Point], coarse: [Point]) -> Bool {
     or (identical(fine[0], coarse[0]) and passes_through(fine[1..], coarse[1..]))
 }
 
-pub proof fn joined(fine: [Point], coarse: [Point], more_fine: [Point], more_coarse: [Point]) {
+pub proof fn chains_pass_through(
+  fine: [Point],
+  coarse: [Point],
+  more_fine: [Point],
+  more_coarse: [Point],
+) {
   require passes_through(fine, coarse), passes_through(more_fine, more_coarse)
 
   claim passes_through(fine + more_fine, coarse + more_coarse)
@@ -20,14 +25,14 @@ pub proof fn joined(fine: [Point], coarse: [Point], more_fine: [Point], more_coa
 
   if fine.size > 0 {
     if passes_through(fine[1..], coarse) {
-      joined(fine[1..], coarse, more_fine, more_coarse)
+      chains_pass_through(fine[1..], coarse, more_fine, more_coarse)
     } else {
-      joined(fine[1..], coarse[1..], more_fine, more_coarse)
+      chains_pass_through(fine[1..], coarse[1..], more_fine, more_coarse)
     }
   }
 }
 
-pub proof fn backward(fine: [Point], coarse: [Point]) {
+pub proof fn reversal_passes_through(fine: [Point], coarse: [Point]) {
   require passes_through(fine, coarse)
 
   claim passes_through(fine.reversed(), coarse.reversed())
@@ -35,11 +40,11 @@ pub proof fn backward(fine: [Point], coarse: [Point]) {
 
   if coarse.size > 0 {
     if passes_through(fine[1..], coarse) {
-      backward(fine[1..], coarse)
-      joined(fine[1..].reversed(), coarse.reversed(), [fine[0]], [])
+      reversal_passes_through(fine[1..], coarse)
+      chains_pass_through(fine[1..].reversed(), coarse.reversed(), [fine[0]], [])
     } else {
-      backward(fine[1..], coarse[1..])
-      joined(fine[1..].reversed(), coarse[1..].reversed(), [fine[0]], [coarse[0]])
+      reversal_passes_through(fine[1..], coarse[1..])
+      chains_pass_through(fine[1..].reversed(), coarse[1..].reversed(), [fine[0]], [coarse[0]])
     }
   }
 }

@@ -139,7 +139,7 @@ pub proof fn path_is_simple(corridor: Corridor, view: View, spot: Spot) {
     // The second half keeps to its corridor too, so the two can only meet at the bend.
     path_is_included(second, view.halved(), spot)
     halves_meet_at_bend(corridor, first, second, spot)
-    once_on_joined_path(spot, first.path(view.halved()), second.path(view.halved()))
+    once_on_chained_path(spot, first.path(view.halved()), second.path(view.halved()))
   }
 }
 
@@ -193,9 +193,14 @@ pub proof fn bends_are_kept(corridor: Corridor, coarse: View, fine: View) {
     bends_are_kept(second, coarse.halved(), fine.halved())
     bend = [first.span.to]
 
-    // The first half is joined to the bend, and then both to the second half.
-    joined(bends_of(first, fine.halved()), bends_of(first, coarse.halved()), bend, bend)
-    joined(
+    // The first half is chained to the bend, and then both to the second half.
+    chains_pass_through(
+      bends_of(first, fine.halved()),
+      bends_of(first, coarse.halved()),
+      bend,
+      bend,
+    )
+    chains_pass_through(
       bends_of(first, fine.halved()) + bend,
       bends_of(first, coarse.halved()) + bend,
       bends_of(second, fine.halved()),

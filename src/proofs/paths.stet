@@ -1,4 +1,4 @@
-// What holds of a path that's reversed, or made of two others that are joined end to start.
+// What holds of a path that's reversed, or made of two others that are chained end to start.
 
 part of spot
 
@@ -6,7 +6,7 @@ pub proof fn on_one_piece(spot: Spot, segment: Segment) {
   claim spot.is_on_path([segment.from, segment.to]) == spot.is_on(segment)
 }
 
-pub proof fn once_on_joined_path(spot: Spot, first: [Point], second: [Point]) {
+pub proof fn once_on_chained_path(spot: Spot, first: [Point], second: [Point]) {
   require leads_into(first, second), first.size >= 2, second.size >= 2
   require spot.is_passed_at_most_once(first), spot.is_passed_at_most_once(second)
   require if spot.is_on_path(first) and spot.is_on_path(second) {
@@ -15,7 +15,7 @@ pub proof fn once_on_joined_path(spot: Spot, first: [Point], second: [Point]) {
 
   claim spot.is_passed_at_most_once(first + second[1..])
 
-  pieces_of_joined_path(spot, first, second)
+  pieces_of_chained_path(spot, first, second)
   ends_are_on_path(spot, first)
   ends_are_on_path(spot, second)
 }
@@ -29,7 +29,7 @@ pub proof fn crossings_add_up(spot: Spot, first: [Point], second: [Point]) {
   if second.size > 1 { crossings_add_up(spot, first, second[..second.size - 1]) }
 }
 
-pub proof fn joined_paths_add_up(spot: Spot, first: [Point], second: [Point]) {
+pub proof fn chained_paths_add_up(spot: Spot, first: [Point], second: [Point]) {
   spec whole = first + second[1..]
 
   require leads_into(first, second)
@@ -72,7 +72,7 @@ proof fn ends_are_on_path(spot: Spot, path: [Point]) {
   claim if spot.is_at(path[last]) { spot.is_on_piece(path, last - 1) }
 }
 
-proof fn pieces_of_joined_path(spot: Spot, first: [Point], second: [Point]) {
+proof fn pieces_of_chained_path(spot: Spot, first: [Point], second: [Point]) {
   require leads_into(first, second)
 
   claim every piece in 0..first.size + second.size {

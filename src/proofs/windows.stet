@@ -17,8 +17,8 @@ pub proof fn window_keeps_path(corridor: Corridor, view: View, spot: Spot) {
   if corridor.halves_in(view) is some((first, second)) {
     window_keeps_path(first, view.halved(), spot)
     window_keeps_path(second, view.halved(), spot)
-    joined_paths_add_up(spot, first.path(view.halved()), second.path(view.halved()))
-    joined_paths_add_up(spot, first.path(whole.halved()), second.path(whole.halved()))
+    chained_paths_add_up(spot, first.path(view.halved()), second.path(view.halved()))
+    chained_paths_add_up(spot, first.path(whole.halved()), second.path(whole.halved()))
   } else if corridor.halves_in(whole) is not none {
     window_is_out_of_reach(corridor, view, spot)
     path_is_included(corridor, view, spot)

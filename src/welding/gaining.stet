@@ -82,9 +82,12 @@ fn Gains.ring(self, given: [Point], joined: [Point]) -> List<Point> {
 
     if edge.from == edge.to { continue }
     gained = @gained_by(edge, given_edges[done])
-    proof subsequence.joined(points, without_repeats(joined, done), [edge.from] + gained, [
-      edge.from,
-    ])
+    proof subsequence.chains_pass_through(
+      points,
+      without_repeats(joined, done),
+      [edge.from] + gained,
+      [edge.from],
+    )
     points.push(edge.from)
     points.append(gained)
   }
@@ -140,9 +143,8 @@ fn positions_near_as_given(
   // Nothing is between the ends of an edge once they're joined, and a wide tolerance leaves most
   // edges that way.
   if edge.from == edge.to { return [] }
-  corners.tree.overlapping(Bounds.of_segment(given).grown(range)).filter(
-    i => is_between_ends(edge, corners.joined[i]) and is_in_range(given, corners.given[i], range)
-  )
+  corners.tree.overlapping(Bounds.of_segment(given).grown(range))
+    .filter(i => is_beside(edge, corners.joined[i]) and is_in_range(given, corners.given[i], range))
 }
 
 // Returns each of the corners once, in order from the edge's start.
@@ -159,14 +161,14 @@ fn in_order(edge: Segment, take corners: List<Point>) -> List<Point> {
   corners
 }
 
-fn is_between_ends(edge: Segment, corner: Point) -> Bool {
+fn is_beside(edge: Segment, corner: Point) -> Bool {
   not edge.ends_at(corner) and not edge.ends_at(eastward(edge).nearest_to(corner))
 }
 
 // An edge's own ends don't count.
 fn is_in_range(edge: Segment, corner: Point, range: F64) -> Bool {
   if edge.ends_at(corner) { return false }
-  if edge.passes_through(corner) { return true }
+  if edge.has_partway(corner) { return true }
 
   // A distance can be rounded to 0, so only the exact test will do for a range of 0.
   range > 0.0 and are_within(corner, eastward(edge).nearest_to(corner), range)
