@@ -24,7 +24,7 @@ These are the ones that neither SPEC.md nor README.md gives.
 ### Tolerance
 - The default tolerance is 1e-12 of the largest coordinate of any corner, so a map that's tiny beside its distance from the origin needs a smaller one.
 - Corners that are within the tolerance of each other, or exactly that far apart, are joined at the one that was given first. One that's in range of two that stay put goes with whichever corner is nearest to it. A chain of corners, each in range of the next, isn't all joined, since none may move further than the tolerance.
-- An edge gains each corner that's within the tolerance of it, or exactly that far off, unless that would fold a sharp tip or notch flat, or close a narrow neck of a region's ground. That includes a tip where a region's rings touch. But a corner that's given within 0.15 of the tolerance of an edge stays on it, however joining moves the two, unless it's moved past the edge's end. So one that's within 0.3 of the tolerance of a tip's other side may still fold it. A folded notch becomes a slit, and a folded tip is refused.
+- An edge gains each corner that's within the tolerance of it, or exactly that far off, unless that would fold a sharp tip or notch flat, or close a narrow neck of a region's ground. That includes a tip where a region's rings touch. But a corner that's given within 0.15 of the tolerance of an edge stays on it, however joining moves the two, unless it's moved past the edge's end. A tip is therefore only folded where a corner of one side is within 0.3 of the tolerance of the other. A folded notch becomes a slit, and a folded tip is refused.
 
 ### Refusals
 - A map is judged once its corners have been joined, and a landmark that's then exactly on a border is refused, since it's in neither region. If joining flattens a ring, or gives regions a fault that they didn't have as given, the refusal blames the tolerance and names one of them. A region whose own rings are only right once they're joined is judged as it is then.
@@ -37,4 +37,4 @@ These are the ones that neither SPEC.md nor README.md gives.
 
 ### Rounding
 - Each coordinate of a bend becomes the float nearest to the nearest decimal with that many places. A tie is judged by the float's exact value, so 0.125 becomes 0.13, but the float that prints as 2.675 is a little less, and becomes 2.67. Landmarks, windows and clicks aren't rounded.
-- A rounded bend has to be strictly inside its piece's room, both as floats and as printed. An edge's first bend may be rounded onto its straight line, but its halves are then bent off the line if they have room. So an edge that's at least 9 last places long, with 4 of room beside its middle, is never dead straight from depth 2 on.
+- A rounded bend has to be within its piece's reach, and strictly in its own share of the space beside each border and landmark, both as floats and as printed. An edge's first bend may be rounded onto its straight line, but its halves are then bent off the line if they have room. So an edge that's at least 9 last places long, with 4 of room beside its middle, is never dead straight from depth 2 on.
