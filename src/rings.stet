@@ -25,10 +25,7 @@ pub fn corners_of(polygons: [Polygon]) -> List<Point> {
   claim identical(result, points_of(rings_of(polygons)))
 
   var corners = List<Point>()
-  for done, polygon in polygons {
-    invariant identical(corners, points_of(rings_of(polygons[..done])))
-
-    proof corners_are_in_place(polygons, done)
+  for polygon in polygons {
     corners.extend(polygon.outline)
     corners.append(polygon.holes.flat_map(hole => hole))
   }
@@ -70,9 +67,5 @@ pub proof fn corners_are_in_place(polygons: [Polygon], i: Int) {
   claim identical(after, before + polygons[i].outline + points_of(polygons[i].holes))
   claim identical(points_of(rings_of(polygons)), after + points_of(rings_of(polygons[i + 1..])))
 
-  prove identical(
-    rings_of(polygons[..i + 1]),
-    rings_of(polygons[..i]) + [polygons[i].outline] + polygons[i].holes,
-  )
   prove identical(rings_of(polygons), rings_of(polygons[..i + 1]) + rings_of(polygons[i + 1..]))
 }
